@@ -1,0 +1,93 @@
+const sample = """
+  # A comment.
+  converter unrtf
+    from rtf
+    to txt
+    cost 3
+    loses page-numbers  tracked-changes page-numbers
+    run unrtf --text 'two words'
+
+  feature page-numbers
+  feature tracked-changes
+
+  format rtf
+    begins "\{\\r" 74 ?? 0aFF
+    begins "# a"
+  format txt
+    is text
+  """
+
+test "reads features, formats and converters, in any order" {
+  drawer = parse(each(sample, "\u{feff}" + sample.replace("\n", "\r\n")))
+  expect drawer.features == ["page-numbers", "tracked-changes"]
+  expect drawer.formats == [
+    Format { name: "rtf", openings: [['{', '\\', 'r', 't', none, 0x0a, 0xff], ['#', ' ', 'a']] },
+    Format { name: "txt", is_text: true },
+  ]
+  expect drawer.converters == [
+    Converter {
+      name: "unrtf",
+      from: "rtf",
+      to: "txt",
+      cost: 3,
+      loses: ["page-numbers", "tracked-changes"],
+      command: ["unrtf", "--text", "two words"],
+    },
+  ]
+}
+
+// Describes the mistake in the sample, once one of its lines has been replaced.
+fn mistake_with(line_number: Int, line: Str) -> Text {
+  var lines: List<Text> = sample.lines().map(each_line => "{each_line}")
+  lines[line_number - 1] = line
+  _ = parse(lines.join("\n")) catch e { return "{e.line_number}: {e.message}" }
+  "no mistake"
+}
+
+test "a loss can't be misspelled or left unsaid" {
+  expect mistake_with(6, "loses page-number") == "6: no feature is called `page-number`"
+  expect mistake_with(6, "loses nothing page-numbers") == "6: no feature is called `nothing`"
+  expect mistake_with(6, "loses") == "6: expected some features, or `nothing`"
+  expect mistake_with(6, "") == "2: unrtf needs a `loses` line"
+  expect mistake_with(8, "lose page-numbers") == "8: a converter has no `lose`"
+  expect mistake_with(8, "loses nothing") == "8: unrtf already has a `loses` line"
+  expect mistake_with(11, "loses page-numbers") == "11: a feature has no `loses`"
+  expect mistake_with(11, "feature nothing") == "11: a feature can't be called nothing"
+  expect mistake_with(6, "loses nothing") == "no mistake"
+}
+
+test "names are plain, declared and unique" {
+  expect mistake_with(1, "from rtf") == "1: expected feature, format or converter"
+  expect mistake_with(3, "from doc") == "3: no format is called `doc`"
+  expect mistake_with(11, each("format ../x", "format", "format a b"))
+    == "11: a format needs one name, made of letters, digits, - and _"
+  expect mistake_with(11, "format rtf") == "12: the format rtf is declared twice"
+  expect mistake_with(11, "feature page-numbers")
+    == "11: the feature page-numbers is declared twice"
+  expect mistake_with(11, "converter unrtf") == "11: the converter unrtf is declared twice"
+}
+
+test "a cost is a whole number that isn't negative" {
+  expect mistake_with(5, each("cost -1", "cost 1.5", "cost", "cost 4294967296"))
+    == "5: a cost is a whole number from 0 to 4294967295"
+  expect mistake_with(5, each("cost 0", "cost 4294967295")) == "no mistake"
+}
+
+test "an opening has at least one exact byte" {
+  expect mistake_with(13, "begins " + each("", "??", "\"\"", "\"open", "f", "WPC"))
+    == "13: expected opening bytes, such as: ff \"WPC\" ?? 00"
+  expect mistake_with(16, "is binary") == "16: expected `is text`"
+}
+
+test "a command isn't a shell line" {
+  expect mistake_with(7, "run a | b") == "7: `|` needs a shell, and commands are run without one"
+  expect mistake_with(7, "run a 'b") == "7: a quote is left open"
+  expect mistake_with(7, "run") == "7: expected a command"
+  expect mistake_with(7, each("run sh -c 'a | b'", "run tr '|' x")) == "no mistake"
+}
+
+test "a damaged drawer is read or refused, without a panic" (line: u8, text: Text, cut: u8) {
+  line_number = Int(line) % sample.lines().size + 1
+  start = sample.lines()[line_number - 1].first_bytes(Int(cut) % 24)
+  _ = mistake_with(line_number, "{start}{text}")
+}
