@@ -1,0 +1,77 @@
+fn link(name: Str, from: Str, to: Str, price: u32, loses: List<Text> = []) -> Converter {
+  Converter { name, from, to, cost: price, loses, command: [name] }
+}
+
+fn names(converters: [Converter], request: Request) -> Text {
+  route = cheapest(converters, request) else return "no route"
+  route.map(step => step.name).join(" ")
+}
+
+fn office() -> List<Converter> {
+  [
+    link("direct", "wpd", "txt", 9, ["tracked-changes"]),
+    link("unrtf", "rtf", "txt", 2, ["page-numbers"]),
+    link("wpd2rtf", "wpd", "rtf", 1),
+    link("rtf2wpd", "rtf", "wpd", 0),
+  ]
+}
+
+const to_text = Request { from: "wpd", to: "txt" }
+
+test "a longer route wins if it's cheaper" { expect names(office(), to_text) == "wpd2rtf unrtf" }
+
+test "what the user requires rules out a cheaper route, or all of them" {
+  expect names(office(), Request { ..to_text, keep: ["page-numbers"] }) == "direct"
+  expect names(office(), Request { ..to_text, keep: ["page-numbers", "tracked-changes"] })
+    == "no route"
+}
+
+test "a converter that's ruled out is planned around" {
+  expect names(office(), Request { ..to_text, without: ["wpd2rtf"] }) == "direct"
+}
+
+test "a file that's already in the format needs no converter" {
+  expect cheapest(each(office(), List<Converter>()), Request { from: "rtf", to: "rtf" }) == []
+}
+
+test "a tie goes to fewer losses, and then to fewer converters" {
+  lossy = link("lossy", "wpd", "txt", 2, ["fonts"])
+  pair = [link("a", "wpd", "rtf", 1), link("b", "rtf", "txt", 1)]
+  expect names([lossy, pair[0], pair[1]], to_text) == "a b"
+  expect names([pair[0], pair[1], link("clean", "wpd", "txt", 2)], to_text) == "clean"
+}
+
+test "a feature that's lost twice is listed once" {
+  route = [link("a", "x", "y", 1, ["fonts", "notes"]), link("b", "y", "z", 1, ["pages", "fonts"])]
+  expect losses(route) == ["fonts", "notes", "pages"]
+}
+
+type Node = Int where 0 <= it <= 4
+type Price = u32 where it <= 5
+data Edge { from: Node, to: Node, price: Price, loses_pages: Bool }
+type Edges = List<Edge> where it.size <= 16
+
+// Tries every route that doesn't come back to a format, and returns the lowest cost.
+fn lowest_cost_by_trying_all(edges: [Edge], at: Int, visited: List<Int>) -> Int? {
+  if at == 4 { return 0 }
+  edges
+    .filter(edge => edge.from == at and not visited.has(edge.to))
+    .filter_map(edge => {
+      rest = try lowest_cost_by_trying_all(edges, edge.to, visited + [edge.to])
+      rest + edge.price
+    })
+    .min()
+}
+
+test "agrees with trying every route" (edges: Edges, keeps_pages: Bool) {
+  var converters = List<Converter>()
+  for index, edge in edges {
+    loses: List<Text> = if edge.loses_pages { ["pages"] } else { [] }
+    converters.push(link("c{index}", "{edge.from}", "{edge.to}", edge.price, loses))
+  }
+
+  request = Request { from: "0", to: "4", keep: if keeps_pages { ["pages"] } else { [] } }
+  usable = edges.filter(edge => not (keeps_pages and edge.loses_pages))
+  expect cheapest(converters, request).map(route => cost(route))
+    == lowest_cost_by_trying_all(usable, 0, [0])
+}
