@@ -1,0 +1,37 @@
+// The document that's to be converted. It's only ever read.
+import cli
+import io
+import ./formats { Format }
+
+pub data Original {
+  path: Path,
+  name: Text,  // As the user gave it.
+  format: Text,
+}
+
+pub type Unidentified = unknown | ambiguous(List<Text>)
+
+// Looks at the file's opening bytes, unless the user has said what format it's in.
+pub fn examine(file: cli.File, known_formats: [Format], stated_format: Text?) -> Original {
+  opened = io.open(file.path())
+
+  // A pipe won't do, since each route reads the document from its start.
+  stat = opened.stat()
+  if stat.kind is :folder { fail opened.error(:is_folder) }
+  if stat.kind is not :file { fail opened.error(:not_file) }
+
+  format = stated_format else identify(opened, known_formats)
+  Original { path: file.path(), name: file.text(), format }
+}
+
+fn identify(file: io.File, known_formats: [Format]) -> Text {
+  head_size = known_formats.map(format => format.opening_size()).max() else 0
+  var head = List<u8>()
+  file.read_with(max_bytes: head_size, chunk => head.extend(chunk))
+
+  match formats.identify(known_formats, head) {
+    :known(name) => name
+    :ambiguous(names) => fail Unidentified.ambiguous(names)
+    :unknown => fail Unidentified.unknown
+  }
+}

@@ -1,0 +1,33 @@
+// What the user reads about a route.
+import printf
+import ./drawer { Converter }
+import ./routes { Request }
+
+fn list_or_nothing(names: [Text]) -> Text {
+  if names.is_empty() { "nothing" } else { names.join(", ") }
+}
+
+// A few lines that say what the route does to the file, and all that it loses.
+pub fn route_summary(file_name: Str, request: Request, route: [Converter]) -> Text {
+  var text = "File: {printf.replace_control_chars(file_name)}\n"
+  text += "Route: {request.from} to {request.to}, at a cost of {routes.cost(route)}\n"
+  for index, link in route {
+    text += "  {index + 1}. {link.name} ({link.from} to {link.to}) "
+    text += "loses {list_or_nothing(link.loses)}\n"
+  }
+
+  text + "Lost: {list_or_nothing(routes.losses(route))}\n"
+}
+
+// Explains a request that has no route, and says so if requiring less would give it one.
+pub fn why_no_route(converters: [Converter], request: Request) -> Text {
+  var text = "no route from {request.from} to {request.to}"
+  if not request.without.is_empty() { text += " without {request.without.join(", ")}" }
+
+  if routes.cheapest(converters, Request { ..request, keep: [] }) is some(route) {
+    in_the_way = routes.losses(route).filter(feature => request.keep.has(feature))
+    text += " keeps all that you require (the cheapest would lose {in_the_way.join(", ")})"
+  }
+
+  text
+}
