@@ -17,6 +17,11 @@ fn begins_with(head: [u8], opening: Opening) -> Bool {
     and every at in 0..opening.size { opening[at] is none or opening[at] == head[at] }
 }
 
+// Whether a file that begins with `head` could be in this format.
+pub fn Format.can_begin_with(self, head: [u8]) -> Bool {
+  @openings.is_empty() or @openings.any(opening => begins_with(head, opening))
+}
+
 // How many exact bytes the best of the format's openings has in common with `head`. It's none if
 // no opening matches.
 fn Format.match_strength(self, head: [u8]) -> Int? {
