@@ -1,0 +1,54 @@
+// Judges how the stages of a chain ended, and which one is to blame.
+import exec
+import ./inspection { Flaw }
+
+pub data Ending {
+  status: exec.ExitStatus,
+  has_all_output: Bool = true,  // It's false if a process that it left behind had to be killed.
+  flaw: Flaw? = none,           // What was wrong with its output.
+}
+
+pub spec fn went_well(ending: Ending) -> Bool {
+  ending.status is :exited(0) and ending.has_all_output and ending.flaw is none
+}
+
+// Says how the stage failed, or returns none if it didn't.
+pub fn Ending.fault(self) -> Text? {
+  claim (result is none) == went_well(self)
+
+  // Bad output is why we stopped a stage, but only a symptom if it failed by itself.
+  if @status is :exited(0) | :canceled and @flaw is some(flaw) {
+    return "its output {flaw.description}"
+  }
+
+  match @status {
+    :exited(0) if @has_all_output => none
+    :exited(0) => "it exited with part of its work still running"
+    :exited(code) => "it exited with code {code}"
+    :killed(signal) => "it was killed by signal {signal}"
+    :timed_out => "it ran out of time"
+    :needs_terminal => "it tried to use the terminal"
+    :not_runnable => "it couldn't start: it isn't a program"
+    :failed(reason) => "it couldn't start: {reason}"
+    :canceled | :too_large => "it was stopped"
+  }
+}
+
+pub data Blame { stage: Size, fault: Text }
+
+// Blames the first stage that failed, since the later ones didn't get their proper input. That's
+// only fair if no stage is cut off by a later one's failure, which the pipeline sees to.
+pub fn blame(endings: [Ending]) -> Blame? {
+  claim (result is none) == every ending in endings { went_well(ending) }
+  claim if result is some(found) {
+    found.stage < endings.size
+      and not went_well(endings[found.stage])
+      and every earlier in endings[..found.stage] { went_well(earlier) }
+  }
+
+  for stage, ending in endings {
+    if ending.fault() is some(fault) { return Blame { stage, fault } }
+  }
+
+  none
+}

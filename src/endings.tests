@@ -1,0 +1,19 @@
+const clean = Ending { status: :exited(0) }
+
+test "the first failure is blamed, and not the ones that follow from it" {
+  crashed = Ending { status: :killed(11), flaw: :empty }
+  expect blame([clean, crashed, Ending { status: :exited(1) }])
+    == Blame { stage: 1, fault: "it was killed by signal 11" }
+}
+
+test "a success at the end doesn't hide an earlier failure" {
+  expect blame([Ending { status: :exited(3) }, clean])
+    == Blame { stage: 0, fault: "it exited with code 3" }
+}
+
+test "an exit code of 0 isn't enough" {
+  expect Ending { ..clean, flaw: :blank }.fault() == "its output is blank"
+  expect Ending { ..clean, has_all_output: false }.fault()
+    == "it exited with part of its work still running"
+  expect blame([clean, clean]) is none
+}
