@@ -7,6 +7,18 @@ pub data Original {
   path: Path,
   name: Text,  // As the user gave it.
   format: Text,
+  stat: io.Stat,
+}
+
+pub fn Original.base_name(self) -> Str {
+  (before, after) = @name.cut_last('/')
+  after else before
+}
+
+// If the file was edited or replaced, as by a scanner that was still writing it, then neither a
+// converter's success nor its failure means anything.
+pub fn Original.check_unchanged(self) {
+  if io.stat(@path) != @stat { fail io.error(@path, :changed) }
 }
 
 pub type Unidentified = unknown | ambiguous(List<Text>)
@@ -21,7 +33,7 @@ pub fn examine(file: cli.File, known_formats: [Format], stated_format: Text?) ->
   if stat.kind is not :file { fail opened.error(:not_file) }
 
   format = stated_format else identify(opened, known_formats)
-  Original { path: file.path(), name: file.text(), format }
+  Original { path: file.path(), name: file.text(), format, stat }
 }
 
 fn identify(file: io.File, known_formats: [Format]) -> Text {

@@ -1,0 +1,61 @@
+// Tries one route. This is the only module that can make a Product, and only those are delivered.
+import file_changes
+import io
+import ./drawer { Converter, Drawer }
+import ./endings { Ending }
+import ./inspection { Flaw, Inspector }
+import ./original { Original }
+import ./pipeline { Conditions }
+import ./routes { Route }
+
+// The output of a chain in which every stage went well.
+pub type Product {
+  pub readonly output: io.File,
+  pub readonly route: Route,
+  stage_endings: List<Ending>,
+}
+  claim @stage_endings.size == @route.size
+  claim every ending in @stage_endings { endings.went_well(ending) }
+
+pub data Breakdown { converter: Text, fault: Text, last_words: Text }
+
+pub type Outcome = finished(Product) | broke_down(Breakdown)
+
+// The file needs no converter, but isn't what its format says.
+pub data BadOriginal { flaw: Flaw }
+
+// The output goes to a file in `scratch` that has no name, so that nothing of a failed chain is
+// left behind, even after a kill.
+pub fn run(
+  route: [Converter],
+  document: Original,
+  tools: Drawer,
+  scratch: Path,
+  conditions: Conditions,
+) -> Outcome {
+  claim if succeeds and result is :finished(product) { product.route == route }
+
+  output = file_changes.create_unnamed(scratch)
+  if route.is_empty() { copy_checked(document, tools, output) }
+  reports = pipeline.run(route, tools, document.path, output, conditions)
+  document.check_unchanged()
+
+  stage_endings = reports.map(report => report.ending)
+  blame =
+    endings.blame(stage_endings) else return :finished(Product { output, route, stage_endings })
+  :broke_down(Breakdown {
+    converter: route[blame.stage].name,
+    fault: blame.fault,
+    last_words: reports[blame.stage].last_words,
+  })
+}
+
+fn copy_checked(document: Original, tools: Drawer, output: io.File) {
+  var inspector = Inspector(tools.format(document.format) else panic("its format is declared"))
+  io.open(document.path).read_with(chunk => {
+    if inspector.add(chunk) is some(flaw) { fail BadOriginal { flaw } }
+    output.add(chunk)
+  })
+
+  if inspector.flaw_at_end() is some(flaw) { fail BadOriginal { flaw } }
+}
