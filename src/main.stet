@@ -1,27 +1,36 @@
 // The command line: reads the options and the drawer, and then takes each file in turn.
 import cli
 import io
+import printf
 import system
+import ./attempt { BadOriginal, Breakdown }
+import ./conversion { NoRoute }
 import ./drawer { Drawer }
 import ./original { Unidentified }
+import ./pipeline { Conditions }
 import ./routes { Request }
 import ./wording
 
 // Converts each FILE by the least lossy chain of the drawer's converters.
 data Options {
   files: Files,
-  drawer: cli.File,     // the list of formats and converters
-  to: Text = "txt",     // the format to end in
-  from: Text?,          // the format of the files, in place of what their opening bytes say
-  keep: List<Text>,     // a feature that mustn't be lost
-  without: List<Text>,  // a converter to leave out
-}
+  drawer: cli.File,          // the list of formats and converters
+  into: cli.File?,           // the folder for the results and their notes
+  plan: Bool,                // only show the routes
+  to: Text = "txt",          // the format to end in
+  from: Text?,               // the format of the files, in place of what their opening bytes say
+  keep: List<Text>,          // a feature that mustn't be lost
+  without: List<Text>,       // a converter to leave out
+  timeout: TimeLimit = 10m,  // how long one converter may take
+} where plan == (into is none), "give either --into or --plan"
 
 type Files = List<cli.File> where it.size > 0
+type TimeLimit = Duration where it > 0s, "has to be more than 0"
 
 Options is cli.Cli {
   files as "FILE",
   drawer as "--drawer FILE",
+  into as "--into FOLDER",
   to as "--to FORMAT",
   from as "--from FORMAT",
   keep as "--keep FEATURE",
@@ -30,8 +39,6 @@ Options is cli.Cli {
 
 // Why nothing can be done for any of the files.
 type BadSetup { message: Text }
-
-type NoRoute { request: Request }
 
 fn load_drawer(options: Options) -> Drawer {
   text = io.read_text(options.drawer.path()) catch e { fail BadSetup { message: e.unquoted() } }
@@ -67,8 +74,20 @@ fn handle_file(file: cli.File, tools: Drawer, options: Options) {
     without: options.without,
   }
 
-  route = routes.cheapest(tools.converters, request) else fail NoRoute { request }
-  Console.print(wording.route_summary(document.name, request, route))
+  into = options.into else {
+    route = routes.cheapest(tools.converters, request) else fail NoRoute { request }
+    Console.print(wording.route_summary(document.name, request, route))
+    return
+  }
+
+  // Converters run in the drawer's folder, so that it can name the scripts that are kept beside it.
+  conditions = Conditions {
+    folder: "{options.drawer.setting().parent_folder()}",
+    time_limit: options.timeout,
+  }
+
+  (delivered, note) = conversion.convert(document, request, tools, into.path(), conditions)
+  Console.print("{note}Delivered: {printf.replace_control_chars(delivered)}\n")
 }
 
 fn complain(message: Str) { Log.line("readable: {system.unquoted_line(message)}") }
@@ -88,6 +107,8 @@ fn main() -> u8 {
         io.Error(error) => error.unquoted()
         Unidentified(:unknown) => "it begins like no format in the drawer, so name one with --from"
         Unidentified(:ambiguous(names)) => "it could be {names.join(" or ")}, so choose with --from"
+        BadOriginal(bad) => "it should already be {options.to}, but {bad.flaw.description}"
+        Breakdown(breakdown) => wording.describe(breakdown)
         NoRoute(failure) => wording.why_no_route(tools.converters, failure.request)
       }
 

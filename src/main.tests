@@ -1,5 +1,10 @@
 // These tests run the real main on a simulated machine.
-import server/scenarios { CommandResult, run_command, write_file }
+import exec { Script }
+import server/scenarios {
+  CommandResult, check_all_or_nothing, check_concurrent, read_file, run_command, write_file,
+}
+
+with scenarios
 
 const office_drawer = """
   feature page-numbers
@@ -36,10 +41,21 @@ const office_drawer = """
 
 fn in_office(scene: fn()) {
   files: [(Str, [u8])] = [("drawer", office_drawer), ("a.wpd", "WPC claim 1"), ("memo", "OLE")]
-  scenarios.run(main, autostart: false, files: files, scene)
+  scenarios.run(main, autostart: false, files: files, () => {
+    Exec.register("wpd2rtf", writes("RTF claim 1"))
+    Exec.register("unrtf", writes("claim 1, by way of RTF"))
+    Exec.register("wpd2txt", writes("claim 1, directly"))
+    scene()
+  })
 }
 
-fn plan(arguments: Str) -> CommandResult { run_command("--drawer drawer {arguments}") }
+fn writes(text: Str) -> Script { Script { steps: [:read_to_end, :stdout(text)] } }
+
+fn convert(arguments: Str) -> CommandResult {
+  run_command("--drawer drawer --into out {arguments}")
+}
+
+fn plan(arguments: Str) -> CommandResult { run_command("--drawer drawer --plan {arguments}") }
 
 fn refusal(exit_code: Int, message: Str) -> CommandResult {
   CommandResult { exit_code, stderr: "readable: {message}\n" }
@@ -62,7 +78,7 @@ const direct_route = """
 
   """
 
-test "a plan shows the cheapest route that's allowed" with scenarios {
+test "a plan shows the cheapest route that's allowed" {
   in_office(() => {
     expect plan("a.wpd") == CommandResult { stdout: cheapest_route + "\n" }
     expect plan("a.wpd --keep page-numbers") == CommandResult { stdout: direct_route + "\n" }
@@ -70,7 +86,7 @@ test "a plan shows the cheapest route that's allowed" with scenarios {
   })
 }
 
-test "a file with no route is told why" with scenarios {
+test "a file with no route is told why" {
   in_office(() => {
     expect plan("a.wpd --to doc") == refusal(1, "a.wpd: no route from wpd to doc")
     expect plan("a.wpd --keep page-numbers --without wpd2txt") == refusal(
@@ -81,7 +97,7 @@ test "a file with no route is told why" with scenarios {
   })
 }
 
-test "a file that can't be identified needs --from" with scenarios {
+test "a file that can't be identified needs --from" {
   in_office(() => {
     write_file("empty", "")
     expect plan("empty")
@@ -91,7 +107,7 @@ test "a file that can't be identified needs --from" with scenarios {
   })
 }
 
-test "one bad file doesn't stop the others" with scenarios {
+test "one bad file doesn't stop the others" {
   in_office(() => {
     expect plan("gone a.wpd") == CommandResult {
       ..refusal(1, "gone: no such file or folder"),
@@ -100,7 +116,7 @@ test "one bad file doesn't stop the others" with scenarios {
   })
 }
 
-test "a misspelled option or a bad drawer stops everything" with scenarios {
+test "a misspelled option or a bad drawer stops everything" {
   in_office(() => {
     expect plan("a.wpd --keep pages") == refusal(2, "the drawer has no feature called `pages`")
     expect plan("a.wpd --to text") == refusal(2, "the drawer has no format called `text`")
@@ -109,5 +125,47 @@ test "a misspelled option or a bad drawer stops everything" with scenarios {
 
     write_file("drawer", "format txt\nends 00")
     expect plan("a.wpd") == refusal(2, "drawer:2: a format has no `ends`")
+  })
+}
+
+test "it takes --into or --plan, and a plan runs nothing" {
+  in_office(() => {
+    result = run_command("--drawer drawer a.wpd " + each("", "--plan --into out"))
+    expect result.exit_code == 2 and result.stderr.contains("give either --into or --plan")
+    expect plan("a.wpd").exit_code == 0 and Exec.calls.is_empty()
+  })
+}
+
+test "a result is delivered with its note" {
+  in_office(() => {
+    expect convert("a.wpd")
+      == CommandResult { stdout: cheapest_route + "Delivered: out/a.wpd.txt\n\n" }
+    expect Exec.calls == [["wpd2rtf"], ["unrtf", "--text"]]
+    expect read_file("out/a.wpd.txt") == "claim 1, by way of RTF"
+    expect read_file("out/a.wpd.txt.note") == "Conversion note\n" + cheapest_route
+  })
+}
+
+test "the user's files aren't overwritten" {
+  in_office(() => {
+    path = each("out/a.wpd.txt", "out/a.wpd.txt.note")
+    write_file(path, "my own work, which took all week")
+    expect convert("a.wpd") == refusal(1, "a.wpd: {path}: it already exists")
+    expect read_file(path) == "my own work, which took all week"
+  })
+}
+
+test "whatever happens to the machine, a result is absent, or whole and with its note" {
+  in_office(() => {
+    check_all_or_nothing("--drawer drawer --into out a.wpd", ignored_files: [
+      "out/a.wpd.txt.note", "out/.a.wpd.txt.partial",
+    ])
+  })
+}
+
+test "two runs at once don't mix one's result with the other's note" {
+  in_office(() => {
+    command = "--drawer drawer --into out a.wpd"
+    check_concurrent(command, "{command} --keep page-numbers")
   })
 }

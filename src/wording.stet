@@ -1,5 +1,6 @@
 // What the user reads about a route.
 import printf
+import ./attempt { Breakdown }
 import ./drawer { Converter }
 import ./routes { Request }
 
@@ -17,6 +18,13 @@ pub fn route_summary(file_name: Str, request: Request, route: [Converter]) -> Te
   }
 
   text + "Lost: {list_or_nothing(routes.losses(route))}\n"
+}
+
+pub fn describe(breakdown: Breakdown) -> Text {
+  text = "{breakdown.converter} failed: {breakdown.fault}"
+  if breakdown.last_words.is_empty() { return text }
+
+  "{text}, and said: {printf.replace_control_chars(breakdown.last_words)}"
 }
 
 // Explains a request that has no route, and says so if requiring less would give it one.

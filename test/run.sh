@@ -33,9 +33,10 @@ converter gunzip
 END
 
 echo 'What is claimed is:' | gzip > claims
-expect_exit 0 claims
-expect_text stdout 'Lost: file-date'
+expect_exit 0 --into out claims
+expect_text out/claims.txt "What is claimed is:"
+expect_text out/claims.txt.note 'Lost: file-date'
 
 # A named pipe is refused, and isn't waited for.
 mkfifo pipe
-expect_exit 1 pipe
+expect_exit 1 --plan pipe

@@ -1,0 +1,46 @@
+// Puts a result and its note in the output folder.
+import io
+import ./attempt { Product }
+
+// Every note begins with this, which is how one is told from a file of the user's.
+const note_heading = "Conversion note\n"
+
+fn note_name(result_name: Str) -> Text { "{result_name}.note" }
+
+// Fails if delivering under this name would replace anything but a note that has no result, which
+// a killed run can leave.
+pub fn check_name_is_free(folder: io.Folder, name: Str) {
+  if folder.exists(name) { fail folder.error(name, :exists) }
+
+  note = note_name(name)
+  stat = folder.stat(note) else return
+  is_a_note = stat.kind is :file
+    and folder.open(note).read_exact(0, note_heading.size) is some(start)
+    and start == note_heading.bytes
+  if not is_a_note { fail folder.error(note, :exists) }
+}
+
+pub fn deliver(folder: io.Folder, name: Str, product: Product, note: Str) {
+  // The note is on the disk before the result appears.
+  claim before io.Folder.rename_new(_, _, delivered, _, _) {
+    delivered == name and io.Folder.save(path: note_name(name)) returned _
+  }
+
+  // Without the lock, two runs could leave one's result beside the other's note.
+  _lock = folder.lock()
+  check_name_is_free(folder, name)
+
+  draft = ".{name}.partial"
+  folder.remove(draft)  // A killed run may have left it.
+  {
+    folder.stage_with(name, at: draft, add => product.output.read_with(chunk => add(chunk)))
+    folder.save(note_name(name), note_heading + note)
+    folder.rename_new(draft, name) catch io.Error { reason: :exists, .. } {
+      folder.remove(note_name(name))  // Another program took the name, so this isn't its note.
+      fail folder.error(name, :exists)
+    }
+  } catch e {
+    as_cleanup(() => folder.remove(draft) catch _ {})  // The first failure is the one to report.
+    fail e
+  }
+}
