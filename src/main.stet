@@ -3,7 +3,7 @@ import cli
 import io
 import printf
 import system
-import ./attempt { BadOriginal, Breakdown }
+import ./attempt { BadOriginal }
 import ./conversion { NoRoute }
 import ./drawer { Drawer }
 import ./original { Unidentified }
@@ -86,7 +86,14 @@ fn handle_file(file: cli.File, tools: Drawer, options: Options) {
     time_limit: options.timeout,
   }
 
-  (delivered, note) = conversion.convert(document, request, tools, into.path(), conditions)
+  (delivered, note) = conversion.convert(
+    document,
+    request,
+    tools,
+    into.path(),
+    conditions,
+    breakdown => complain("{file.text()}: {wording.describe(breakdown)}"),
+  )
   Console.print("{note}Delivered: {printf.replace_control_chars(delivered)}\n")
 }
 
@@ -108,7 +115,6 @@ fn main() -> u8 {
         Unidentified(:unknown) => "it begins like no format in the drawer, so name one with --from"
         Unidentified(:ambiguous(names)) => "it could be {names.join(" or ")}, so choose with --from"
         BadOriginal(bad) => "it should already be {options.to}, but {bad.flaw.description}"
-        Breakdown(breakdown) => wording.describe(breakdown)
         NoRoute(failure) => wording.why_no_route(tools.converters, failure.request)
       }
 

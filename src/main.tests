@@ -155,9 +155,10 @@ test "the user's files aren't overwritten" {
   })
 }
 
-test "whatever happens to the machine, a result is absent, or whole and with its note" {
+// This check allows for just one right result, so there's just one route.
+test "whatever happens to the machine, a result is whole or absent, and a rerun finishes it" {
   in_office(() => {
-    check_all_or_nothing("--drawer drawer --into out a.wpd", ignored_files: [
+    check_all_or_nothing("--drawer drawer --into out a.wpd --without wpd2txt", ignored_files: [
       "out/a.wpd.txt.note", "out/.a.wpd.txt.partial",
     ])
   })
@@ -167,5 +168,63 @@ test "two runs at once don't mix one's result with the other's note" {
   in_office(() => {
     command = "--drawer drawer --into out a.wpd"
     check_concurrent(command, "{command} --keep page-numbers")
+  })
+}
+
+test "a converter that fails is planned around, and the note has the new route's losses" {
+  in_office(() => {
+    Exec.register("unrtf", Script {
+      code: 1,
+      steps: [:stdout("cla"), :stderr("bad \u{1b}table\n")],
+    })
+
+    failure = "unrtf failed: it exited with code 1, and said: bad \u{fffd}table"
+    note = direct_route + "Planned around: {failure}\n"
+    expect convert("a.wpd") == CommandResult {
+      stdout: note + "Delivered: out/a.wpd.txt\n\n",
+      stderr: "readable: a.wpd: {failure}\n",
+    }
+
+    expect read_file("out/a.wpd.txt") == "claim 1, directly"
+    expect read_file("out/a.wpd.txt.note") == "Conversion note\n" + note
+  })
+}
+
+test "a failure is no excuse to lose what's required" {
+  in_office(() => {
+    Exec.register("wpd2rtf", Script { code: 1, steps: [:stdout("RTF claim")] })
+    result = convert("a.wpd --keep tracked-changes")
+    expect result.exit_code == 1
+      and result.stderr.lines() == [
+        "readable: a.wpd: wpd2rtf failed: it exited with code 1",
+        "readable: a.wpd: no route from wpd to txt without wpd2rtf keeps all that you require "
+          + "(the cheapest would lose tracked-changes)",
+      ]
+    expect not Exec.calls.has(["wpd2txt"])
+    expect read_file("out/a.wpd.txt") is none and read_file("out/a.wpd.txt.note") is none
+  })
+}
+
+test "a converter that failed on one file is still tried on the next" {
+  in_office(() => {
+    write_file("b.wpd", "WPC claim 2")
+    Exec.register_once("unrtf", Script { code: 1 })
+    expect convert("a.wpd b.wpd").exit_code == 0
+    expect read_file("out/a.wpd.txt") == "claim 1, directly"
+    expect read_file("out/b.wpd.txt") == "claim 1, by way of RTF"
+  })
+}
+
+test "whatever fails, a result is all of one route's output, and its note is that route's" {
+  in_office(() => {
+    result = simulate(() => convert("a.wpd"))
+    delivered = read_file("out/a.wpd.txt") else {
+      expect result.exit_code != 0
+      return
+    }
+
+    note = read_file("out/a.wpd.txt.note") else "no note"
+    expect (delivered == "claim 1, by way of RTF" and note.contains(cheapest_route))
+      or (delivered == "claim 1, directly" and note.contains(direct_route))
   })
 }

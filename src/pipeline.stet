@@ -46,6 +46,8 @@ pub fn run(
   output: io.File,
   conditions: Conditions,
 ) -> List<StageReport> {
+  claim if succeeds { result.size == route.size }
+
   var pipeline = Pipeline {
     processes: Children<Int>.new(max_queued_bytes),
     time_limit: conditions.time_limit,

@@ -35,6 +35,14 @@ pub spec fn leads_to(
 
 pub spec fn declared_cost(route: [Converter]) -> Int { route.sum(link => Int(link.cost)) }
 
+pub spec fn is_cheapest(route: [Converter], converters: [Converter], request: Request) -> Bool {
+  leads_to(request.to, route, converters, request) and every other: [Converter] {
+    if leads_to(request.to, other, converters, request) {
+      declared_cost(route) <= declared_cost(other)
+    }
+  }
+}
+
 pub fn cost(route: [Converter]) -> Int {
   claim result == declared_cost(route)
 

@@ -20,6 +20,16 @@ pub fn route_summary(file_name: Str, request: Request, route: [Converter]) -> Te
   text + "Lost: {list_or_nothing(routes.losses(route))}\n"
 }
 
+// What's delivered with a result: the route that made it, and why no cheaper one did.
+pub fn note(file_name: Str, request: Request, route: [Converter], breakdowns: [Breakdown]) -> Text {
+  var text = route_summary(file_name, request, route)
+  if not request.keep.is_empty() { text += "Required: {request.keep.join(", ")}\n" }
+  if not request.without.is_empty() { text += "Left out: {request.without.join(", ")}\n" }
+  for breakdown in breakdowns { text += "Planned around: {describe(breakdown)}\n" }
+
+  text
+}
+
 pub fn describe(breakdown: Breakdown) -> Text {
   text = "{breakdown.converter} failed: {breakdown.fault}"
   if breakdown.last_words.is_empty() { return text }
