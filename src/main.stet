@@ -2,7 +2,9 @@
 import cli
 import io
 import printf
+import sockets
 import system
+import tasks
 import ./attempt { BadOriginal }
 import ./conversion { NoRoute }
 import ./drawer { Drawer }
@@ -99,17 +101,12 @@ fn handle_file(file: cli.File, tools: Drawer, options: Options) {
 
 fn complain(message: Str) { Log.line("readable: {system.unquoted_line(message)}") }
 
-fn main() -> u8 {
-  options = cli.read<Options>("readable") catch e { return cli.report(e) }
-  tools = load_drawer(options) catch e {
-    complain(e.message)
-    return 2
-  }
-
+fn handle_files(tools: Drawer, options: Options) -> u8 {
   var exit_code: u8 = 0
   for file in options.files {
     handle_file(file, tools, options) catch e {
       reason: Text = match e {
+        io.Error(error) if error.reason is :canceled => "interrupted"
         io.Error(error) if error.path == file.text() => "{error.reason}"
         io.Error(error) => error.unquoted()
         Unidentified(:unknown) => "it begins like no format in the drawer, so name one with --from"
@@ -121,7 +118,23 @@ fn main() -> u8 {
       complain("{file.text()}: {reason}")
       exit_code = 1
     }
+
+    if tasks.is_canceled() { return 1 }
   }
 
+  exit_code
+}
+
+fn main() -> u8 {
+  options = cli.read<Options>("readable") catch e { return cli.report(e) }
+  tools = load_drawer(options) catch e {
+    complain(e.message)
+    return 2
+  }
+
+  // A signal stops the converters, and gives them a chance to remove their temporary files.
+  (exit_code, received) =
+    sockets.until_signal([:int, :term, :hup], 10s, () => handle_files(tools, options))
+  if received is some(signal) { Signals.exit_with_signal(signal) }
   exit_code
 }

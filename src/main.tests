@@ -1,7 +1,8 @@
 // These tests run the real main on a simulated machine.
 import exec { Script }
 import server/scenarios {
-  CommandResult, check_all_or_nothing, check_concurrent, read_file, run_command, write_file,
+  CommandResult, check_all_or_nothing, check_concurrent, read_file, run_command, start_command,
+  wait, write_file,
 }
 
 with scenarios
@@ -226,5 +227,18 @@ test "whatever fails, a result is all of one route's output, and its note is tha
     note = read_file("out/a.wpd.txt.note") else "no note"
     expect (delivered == "claim 1, by way of RTF" and note.contains(cheapest_route))
       or (delivered == "claim 1, directly" and note.contains(direct_route))
+  })
+}
+
+test "a signal ends the run, and isn't taken for a converter's failure" {
+  in_office(() => {
+    write_file("b.wpd", "WPC claim 2")
+    Exec.register("unrtf", Script { steps: [:stdout("claim"), :sleep(1h)] })
+    process = start_command("--drawer drawer --into out a.wpd b.wpd")
+    wait(5s)
+    process.signal(:term)
+    expect process.wait_for_exit(5s) == 143
+    expect process.stderr() == "readable: a.wpd: interrupted\n"
+    expect Exec.calls.size == 2 and read_file("out/a.wpd.txt") is none
   })
 }
