@@ -1,42 +1,162 @@
 #!/bin/sh
-# Runs the built program, $PROGRAM, on real files. It starts in an empty folder.
+# Runs the built program, $PROGRAM, with real converters that misbehave in real ways. It starts in
+# an empty folder.
 set -eu
+
+die() { echo "$case: $*"; cat stderr; exit 1; }
+
+expect_text() { grep -qF -- "$2" "$1" || die "expected '$2' in $1, but got: $(cat "$1")"; }
+
+expect_files() {
+  [ "$(ls -A out | tr '\n' ' ')" = "$1" ] || die "expected '$1' in out, but got: $(ls -A out)"
+}
 
 # Runs the program, saves what it prints in stdout and stderr, and checks its exit code.
 expect_exit() {
   expected_code=$1
   shift
   code=0
-  "$PROGRAM" --drawer drawer "$@" > stdout 2> stderr || code=$?
-  if [ "$code" != "$expected_code" ]; then
-    echo "$*: expected exit code $expected_code, but got $code: $(cat stderr)"
-    exit 1
-  fi
+  "$PROGRAM" --drawer tools/drawer --into out "$@" > stdout 2> stderr || code=$?
+  [ "$code" = "$expected_code" ] || die "expected exit code $expected_code, but got $code"
 }
 
-expect_text() {
-  grep -qF -- "$2" "$1" || { echo "expected '$2' in $1, but got: $(cat "$1")"; exit 1; }
-}
-
-cat > drawer <<'END'
-feature file-date
+# Begins a case. The cheap route runs the two shell lines that it's given, and the lossy one works.
+chain() {
+  case=$1
+  rm -rf out tools
+  mkdir tools
+  printf '#!/bin/sh\n%s\n' "$2" > tools/first
+  printf '#!/bin/sh\n%s\n' "$3" > tools/second
+  chmod +x tools/first tools/second
+  cat > tools/drawer <<'END'
+feature capitals
 format gz
   begins 1f 8b
+format marked
+  begins "DOC"
 format txt
   is text
-converter gunzip
+converter first
   from gz
+  to marked
+  cost 1
+  loses nothing
+  run ./first
+converter second
+  from marked
   to txt
   cost 1
-  loses file-date
-  run gzip -d
+  loses nothing
+  run ./second
+converter lossy
+  from gz
+  to txt
+  cost 5
+  loses capitals
+  run sh -c 'gzip -d | tr A-Z a-z'
 END
+}
 
-echo 'What is claimed is:' | gzip > claims
-expect_exit 0 --into out claims
-expect_text out/claims.txt "What is claimed is:"
-expect_text out/claims.txt.note 'Lost: file-date'
+expect_cheap_route() {
+  expect_exit 0 claims
+  expect_files 'claims.txt claims.txt.note '
+  cmp plain out/claims.txt || die 'the result is wrong'
+  expect_text out/claims.txt.note 'Lost: nothing'
+}
 
-# A named pipe is refused, and isn't waited for.
+# Checks that the lossy route was taken, after just the one failure that's given.
+expect_detour() {
+  failure=$1
+  shift
+  expect_exit 0 claims "$@"
+  expect_files 'claims.txt claims.txt.note '
+  tr A-Z a-z < plain | cmp - out/claims.txt || die 'the result is wrong'
+  expect_text out/claims.txt.note 'Lost: capitals'
+  expect_text out/claims.txt.note "Planned around: $failure"
+  [ "$(grep -c 'Planned around' out/claims.txt.note)" = 1 ] || die 'too many were blamed'
+}
+
+wait_until() {
+  for _ in $(seq 200); do
+    if eval "$1"; then return; fi
+    sleep 0.1
+  done
+  die "gave up waiting for: $1"
+}
+
+is_gone() { ! grep -qs '^State:.[^Z]' "/proc/$(cat "$1")/status"; }
+
+# This is far more than the pipes hold.
+{ echo DOC; seq -f 'Claim %g: a Widget of 5 µm.' 100000; } > plain
+gzip < plain > claims
+
+chain 'all is well' 'gzip -d' 'cat'
+expect_cheap_route
+
+chain 'the first converter opens its input by name' 'test -f /dev/stdin && gzip -dc /dev/stdin' 'cat'
+expect_cheap_route
+
+chain 'a converter has much to say' 'seq 200000 >&2; gzip -d' 'cat; seq 200000 >&2'
+expect_cheap_route
+
+chain 'an error after the whole output' 'gzip -d; echo bad checksum >&2; exit 3' 'cat'
+expect_detour 'first failed: it exited with code 3, and said: bad checksum'
+
+chain 'a crash halfway' 'gzip -d | head -c 500000; kill -KILL $$' 'cat; touch saw-the-end'
+expect_detour 'first failed: it was killed by signal 9'
+[ ! -e tools/saw-the-end ] || die 'the second converter took half its input for the whole'
+
+chain 'the second gives up without reading' 'exec gzip -d' 'exit 1'
+expect_detour 'second failed: it exited with code 1'
+
+chain 'the second gives up first, but the first is the cause' 'echo DOC; sleep 1; exit 2' 'exit 1'
+expect_detour 'first failed: it exited with code 2'
+
+chain 'the wrong format in the middle' 'echo usage: first FILE' 'cat'
+expect_detour 'first failed: its output has the wrong opening bytes'
+
+chain 'bad text at the very end' 'gzip -d' "cat; printf '\\247'"
+expect_detour "second failed: its output isn't UTF-8 text"
+
+chain 'only page breaks' 'gzip -d' "cat > /dev/null; printf '\\f\\f'"
+expect_detour 'second failed: its output is blank'
+
+chain 'a converter is missing' 'gzip -d' 'cat'
+rm tools/second
+expect_detour "second failed: it couldn't start: no such file"
+
+chain 'the second hangs' 'gzip -d' 'sleep 60 & echo $! > pid; wait'
+expect_detour 'second failed: it ran out of time' --timeout 3s
+is_gone tools/pid || die 'a process was left running'
+
+chain 'the first never stops writing' 'exec yes DOC' 'cat > /dev/null'
+expect_detour 'first failed: it ran out of time' --timeout 3s
+
+chain 'work is left running' 'gzip -d' 'cat; sleep 60 & echo $! > pid'
+expect_detour 'second failed: it exited with part of its work still running'
+is_gone tools/pid || die 'a process was left running'
+
+chain 'the only route that keeps capitals fails' 'gzip -d' 'cat; exit 1'
+expect_exit 1 claims --keep capitals
+expect_files ''
+
+for signal in TERM KILL; do
+  chain "SIG$signal halfway" 'gzip -d' 'cat; sleep 60 & echo $! > pid; wait'
+  "$PROGRAM" --drawer tools/drawer --into out claims > stdout 2> stderr &
+  wait_until '[ -s tools/pid ]'
+  kill -"$signal" $!
+  if wait $! 2> /dev/null; then die 'it reported success'; fi
+  wait_until 'is_gone tools/pid'
+  expect_files ''
+done
+
+chain 'awkward names' 'gzip -d' 'cat'
+for name in '-a b;$(c)' "$(printf 'caf\351')"; do
+  cp claims "./$name"
+  expect_exit 0 -- "$name"
+  cmp plain "out/$name.txt" || die 'the result is wrong'
+done
+
+chain 'a named pipe is refused, and not waited for' 'gzip -d' 'cat'
 mkfifo pipe
-expect_exit 1 --plan pipe
+expect_exit 1 pipe
