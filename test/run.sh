@@ -99,6 +99,10 @@ expect_cheap_route
 chain 'a converter has much to say' 'seq 200000 >&2; gzip -d' 'cat; seq 200000 >&2'
 expect_cheap_route
 
+chain 'the second needs only the start of its input' 'exec gzip -d' 'head -n 1'
+expect_exit 0 claims
+expect_text out/claims.txt.note 'Lost: nothing'
+
 chain 'an error after the whole output' 'gzip -d; echo bad checksum >&2; exit 3' 'cat'
 expect_detour 'first failed: it exited with code 3, and said: bad checksum'
 
@@ -129,6 +133,10 @@ chain 'the second hangs' 'gzip -d' 'sleep 60 & echo $! > pid; wait'
 expect_detour 'second failed: it ran out of time' --timeout 3s
 is_gone tools/pid || die 'a process was left running'
 
+chain 'the second hangs, and ignores SIGTERM' 'gzip -d' 'trap "" TERM; echo $$ > pid; sleep 600'
+expect_detour 'second failed: it ran out of time' --timeout 3s
+is_gone tools/pid || die 'a process was left running'
+
 chain 'the first never stops writing' 'exec yes DOC' 'cat > /dev/null'
 expect_detour 'first failed: it ran out of time' --timeout 3s
 
@@ -149,6 +157,15 @@ for signal in TERM KILL; do
   wait_until 'is_gone tools/pid'
   expect_files ''
 done
+
+chain 'the program is suspended for longer than the time limit' 'touch started; gzip -d' 'sleep 1; cat'
+"$PROGRAM" --drawer tools/drawer --into out --timeout 4s claims > stdout 2> stderr &
+wait_until '[ -e tools/started ]'
+kill -STOP $!
+sleep 5
+kill -CONT $!
+wait $! || die 'it failed'
+expect_text out/claims.txt.note 'Lost: nothing'
 
 chain 'awkward names' 'gzip -d' 'cat'
 for name in '-a b;$(c)' "$(printf 'caf\351')"; do

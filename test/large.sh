@@ -1,0 +1,31 @@
+#!/bin/sh
+# Runs a large document, a long chain and a large batch through the built program, $PROGRAM.
+set -eu
+
+# Prints a drawer with one chain of $1 converters, from f0 to f$1. It lists them last to first,
+# which is the planner's worst case.
+long_drawer() {
+  for n in $(seq 0 "$1"); do printf 'format f%d\nis text\n' "$n"; done
+  for n in $(seq "$1" -1 1); do
+    printf 'converter c%d\nfrom f%d\nto f%d\ncost 1\nloses nothing\nrun cat\n' "$n" $((n - 1)) "$n"
+  done
+}
+
+long_drawer 1000 > drawer
+echo 'What is claimed is:' > short
+"$PROGRAM" --drawer drawer --plan --from f0 --to f1000 short | grep -q 'at a cost of 1000'
+
+long_drawer 50 > drawer
+"$PROGRAM" --drawer drawer --into out --from f0 --to f50 short > /dev/null
+cmp short out/short.f50
+
+yes 'A widget of 5 µm, as in § 112.' | head -n 6000000 > long
+"$PROGRAM" --drawer drawer --into out --from f0 --to f3 long > /dev/null
+cmp long out/long.f3
+rm long out/long.f3
+
+# With few descriptors to spare, a leak of one for each file would show.
+mkdir many
+for n in $(seq 200); do echo "letter $n" > "many/$n"; done
+(ulimit -n 64 && "$PROGRAM" --drawer drawer --into batch --from f0 --to f2 many/* > /dev/null)
+for n in $(seq 200); do cmp "many/$n" "batch/$n.f2"; done
