@@ -16,3 +16,23 @@
 4. When a converter fails, that one is planned around, and not the ones that it dragged down.
 5. Every result comes with a note that lists everything that its route is declared to lose.
 6. None of my files is overwritten, and a result is whole or absent.
+
+## Other rules
+- At equal cost, the route with fewer declared losses wins, and then the shorter one.
+- The opening with the most exact bytes identifies a file. If two formats tie, or none matches, the
+  file needs `--from`. A format with no `begins` line, such as plain text, is never guessed.
+- A file has to be a regular file. One that's already in the target format is checked and copied.
+- A file that changes while it's being converted isn't delivered.
+- A converter that fails on one file is still tried on the next, and one bad file doesn't stop the
+  rest.
+- A converter that exits with 0 before it has read all of its input is believed. The ones before it
+  still have to finish well.
+- A converter's time runs only while it's the earliest in its chain that's still running and isn't
+  blocked by the next. One that's stopped gets up to 2 s between SIGTERM and SIGKILL, and so do the
+  processes that it started.
+- If this program runs out of disk, processes or descriptors, the file fails. That's no reason to
+  take a lossier route.
+- If the result's name is taken, the file fails, even if an earlier run made that result. So of two
+  files with the same name, only the first is delivered to one folder.
+- A killed run, or a failing disk, can leave a note with no result, and a hidden `.NAME.partial`.
+  These are the only files that a later run replaces.
