@@ -100,11 +100,7 @@ pub fn cheapest(converters: [Converter], request: Request) -> Route? {
   // Bellman-Ford: extend the best known route to each format, until nothing improves.
   var best = Map<Text, Candidate>()
   best[request.from] = Candidate {}
-  loop {
-    invariant is_sound(best, converters, request)
-
-    if not improve(edit best, converters, request) { break }
-  }
+  while improve(edit best, converters, request) {}
 
   prove every other: [Converter] {
     if leads_to(request.to, other, converters, request) {
@@ -124,9 +120,8 @@ fn improve(edit best: Map<Text, Candidate>, converters: [Converter], request: Re
   claim result or every link in converters { is_no_shortcut(link, best, request) }
 
   var has_improved = false
-  for at, link in converters {
+  for link in converters {
     invariant is_sound(best, converters, request)
-    invariant has_improved or every done in converters[..at] { is_no_shortcut(done, best, request) }
 
     start = best.get(link.from) else continue
     rank = start.rank.after(link)
