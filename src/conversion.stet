@@ -2,7 +2,7 @@
 import io
 import ./attempt { Breakdown }
 import ./delivery
-import ./drawer { Drawer }
+import ./drawer { Converter, Drawer }
 import ./original { Original }
 import ./pipeline { Conditions }
 import ./routes { Request }
@@ -10,6 +10,17 @@ import ./wording
 
 // The request leaves out the converters that failed, too.
 pub data NoRoute { request: Request }
+
+// Whether this converter has been blamed for the breakdown of an attempt so far.
+spec fn has_failed(name: Text) -> Bool {
+  any attempt.run returned :broke_down(breakdown) { breakdown.converter == name }
+}
+
+// Whether the request allows this route, and none of its converters has failed so far.
+spec fn is_left(route: [Converter], converters: [Converter], request: Request) -> Bool {
+  routes.leads_to(request.to, route, converters, request)
+    and every link in route { not has_failed(link.name) }
+}
 
 // Returns the path of the result, and its note.
 pub fn convert(
@@ -27,9 +38,20 @@ pub fn convert(
     }
   }
 
-  // The first route to be tried costs no more than any other that the request allows.
+  // Each route that's tried is one of those that are left, and no other of them costs less.
+  claim before attempt.run(route, _, _, _, _) { is_left(route, tools.converters, request) }
   claim before attempt.run(route, _, _, _, _) {
-    attempt.run.calls.size > 0 or routes.is_cheapest(route, tools.converters, request)
+    every other: [Converter] {
+      if is_left(other, tools.converters, request) {
+        routes.declared_cost(route) <= routes.declared_cost(other)
+      }
+    }
+  }
+
+  // A breakdown is only the end if no route is left, and only then does it say so.
+  claim after attempt.run returned :broke_down(_) { attempt.run called or fails NoRoute(_) }
+  claim if fails NoRoute(_) {
+    every other: [Converter] { not is_left(other, tools.converters, request) }
   }
 
   folder = io.Folder.open_or_create(into)
@@ -39,6 +61,18 @@ pub fn convert(
   // Each breakdown takes a converter out of play, so the routes run out in the end.
   var remaining = request, breakdowns = List<Breakdown>()
   loop {
+    invariant remaining == Request { ..request, without: remaining.without }
+    invariant every converter: Text {
+      remaining.without.has(converter) == (request.without.has(converter) or has_failed(converter))
+    }
+
+    prove every other: [Converter] {
+      is_left(other, tools.converters, request)
+        == routes.leads_to(request.to, other, tools.converters, remaining)
+    } by {
+      routes.ruling_out(request.to, other, tools.converters, request, remaining)
+    }
+
     route = routes.cheapest(tools.converters, remaining) else fail NoRoute { request: remaining }
     match attempt.run(route, document, tools, into, conditions) {
       :finished(product) => {

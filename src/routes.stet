@@ -33,15 +33,29 @@ pub spec fn leads_to(
     and leads_to(last.from, route[..route.size - 1], converters, request)
 }
 
-pub spec fn declared_cost(route: [Converter]) -> Int { route.sum(link => Int(link.cost)) }
+// Ruling out more converters takes away the routes that have one of them, and no others.
+pub proof fn ruling_out(
+  end: Text,
+  route: [Converter],
+  converters: [Converter],
+  request: Request,
+  stricter: Request,
+) {
+  require stricter.from == request.from and stricter.keep == request.keep
+  require every name in request.without { stricter.without.has(name) }
+  claim leads_to(end, route, converters, stricter)
+    == (leads_to(end, route, converters, request)
+      and every link in route { not stricter.without.has(link.name) })
+  claim if leads_to(end, route, converters, request) {
+    every link in route { not request.without.has(link.name) }
+  }
 
-pub spec fn is_cheapest(route: [Converter], converters: [Converter], request: Request) -> Bool {
-  leads_to(request.to, route, converters, request) and every other: [Converter] {
-    if leads_to(request.to, other, converters, request) {
-      declared_cost(route) <= declared_cost(other)
-    }
+  if route.last() is some(last) {
+    ruling_out(last.from, route[..route.size - 1], converters, request, stricter)
   }
 }
+
+pub spec fn declared_cost(route: [Converter]) -> Int { route.sum(link => Int(link.cost)) }
 
 pub fn cost(route: [Converter]) -> Int {
   claim result == declared_cost(route)
