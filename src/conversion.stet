@@ -54,6 +54,13 @@ pub fn convert(
     every other: [Converter] { not is_left(other, tools.converters, request) }
   }
 
+  // The note begins with the summary of the route that made the result.
+  claim before delivery.deliver(_, _, product, note) {
+    wording.route_summary(document.name, request, product.route).bytes.is_prefix_of(note)
+  }
+
+  claim if succeeds { delivery.deliver(note: result.1) returned _ }
+
   folder = io.Folder.open_or_create(into)
   name = "{document.base_name()}.{request.to}"
   delivery.check_name_is_free(folder, name)  // This saves waiting for a result that can't be kept.

@@ -1,6 +1,8 @@
 // Puts a result and its note in the output folder.
 import io
 import ./attempt { Product }
+import ./routes
+import ./wording
 
 // Every note begins with this, which is how one is told from a file of the user's.
 const note_heading = "Conversion note\n"
@@ -21,10 +23,20 @@ pub fn check_name_is_free(folder: io.Folder, name: Str) {
 }
 
 pub fn deliver(folder: io.Folder, name: Str, product: Product, note: Str) {
-  // The note is on the disk before the result appears.
+  // The note lists what's lost by the route that made this product.
+  proved require note.bytes.contains(wording.loss_line(routes.losses(product.route)))
+
+  // That note is on the disk before the result appears.
+  claim before io.Folder.save(_, _, saved, _, durable) {
+    durable and saved == note_heading.bytes + note.bytes
+  }
+
   claim before io.Folder.rename_new(_, _, delivered, _, _) {
     delivered == name and io.Folder.save(path: note_name(name)) returned _
   }
+
+  claim before io.File.read_with(source, _, _, _) { identical(source, product.output) }
+  claim if succeeds { io.Folder.rename_new returned _ }
 
   // Without the lock, two runs could leave one's result beside the other's note.
   _lock = folder.lock()

@@ -8,8 +8,14 @@ fn list_or_nothing(names: [Text]) -> Text {
   if names.is_empty() { "nothing" } else { names.join(", ") }
 }
 
+pub spec fn loss_line(lost: [Text]) -> [u8] {
+  "Lost: " + (if lost.is_empty() { "nothing" } else { lost.join(", ") }) + "\n"
+}
+
 // A few lines that say what the route does to the file, and all that it loses.
 pub fn route_summary(file_name: Str, request: Request, route: [Converter]) -> Text {
+  claim result.bytes.contains(loss_line(routes.losses(route)))
+
   var text = "File: {printf.replace_control_chars(file_name)}\n"
   text += "Route: {request.from} to {request.to}, at a cost of {routes.cost(route)}\n"
   for index, link in route {
@@ -17,11 +23,16 @@ pub fn route_summary(file_name: Str, request: Request, route: [Converter]) -> Te
     text += "loses {list_or_nothing(link.loses)}\n"
   }
 
-  text + "Lost: {list_or_nothing(routes.losses(route))}\n"
+  lost = "Lost: {list_or_nothing(routes.losses(route))}\n"
+  prove appears_at(text + lost, lost, text.size)
+  text + lost
 }
 
 // What's delivered with a result: the route that made it, and why no cheaper one did.
 pub fn note(file_name: Str, request: Request, route: [Converter], breakdowns: [Breakdown]) -> Text {
+  claim route_summary(file_name, request, route).bytes.is_prefix_of(result)
+  claim result.bytes.contains(loss_line(routes.losses(route)))
+
   var text = route_summary(file_name, request, route)
   if not request.keep.is_empty() { text += "Required: {request.keep.join(", ")}\n" }
   if not request.without.is_empty() { text += "Left out: {request.without.join(", ")}\n" }
