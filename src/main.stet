@@ -7,7 +7,7 @@ import system
 import tasks
 import ./attempt { BadOriginal }
 import ./conversion { NoRoute }
-import ./drawer { Drawer }
+import ./drawer { Converter, Drawer }
 import ./original { Unidentified }
 import ./pipeline { Conditions }
 import ./routes { Request }
@@ -39,6 +39,34 @@ Options is cli.Cli {
   without as "--without CONVERTER"
 }
 
+spec fn keeps_what_was_asked(route: [Converter]) -> Bool {
+  any cli.read<Options> returned options {
+    every link in route {
+      every feature in options.keep { not link.loses.has(feature) }
+    }
+  }
+}
+
+// No chain is run, and no route is shown, that loses a feature that any --keep names.
+claim before pipeline.run(route, _, _, _, _) { keeps_what_was_asked(route) }
+claim before wording.route_summary(_, _, route) { keeps_what_was_asked(route) }
+claim never uses programs except [pipeline.run]
+
+// Whether this is just what the command line asks for, of a drawer and a document that were read.
+spec fn is_as_asked(request: Request, converters: [Converter]) -> Bool {
+  any cli.read<Options> returned options {
+    request.to == options.to and request.keep == options.keep and request.without == options.without
+  }
+    and any drawer.parse returned parsed { parsed.converters == converters }
+    and any original.examine returned document { document.format == request.from }
+}
+
+claim before show_plan(_, request, tools) { is_as_asked(request, tools.converters) }
+
+claim before conversion.convert(document, request, tools, _, _, _) {
+  is_as_asked(request, tools.converters) and request.from == document.format
+}
+
 // Why nothing can be done for any of the files.
 type BadSetup { message: Text }
 
@@ -67,6 +95,18 @@ fn check_declared(kind: Str, name: Str, is_declared: Bool) {
   }
 }
 
+fn show_plan(file_name: Str, request: Request, tools: Drawer) {
+  claim before Console.print(text) {
+    routes.cheapest(tools.converters, request) is some(route)
+      and text == wording.route_summary(file_name, request, route)
+  }
+
+  claim fails == (routes.cheapest(tools.converters, request) is none)
+
+  route = routes.cheapest(tools.converters, request) else fail NoRoute { request }
+  Console.print(wording.route_summary(file_name, request, route))
+}
+
 fn handle_file(file: cli.File, tools: Drawer, options: Options) {
   document = original.examine(file, tools.formats, options.from)
   request = Request {
@@ -76,11 +116,7 @@ fn handle_file(file: cli.File, tools: Drawer, options: Options) {
     without: options.without,
   }
 
-  into = options.into else {
-    route = routes.cheapest(tools.converters, request) else fail NoRoute { request }
-    Console.print(wording.route_summary(document.name, request, route))
-    return
-  }
+  into = options.into else return show_plan(document.name, request, tools)
 
   // Converters run in the drawer's folder, so that it can name the scripts that are kept beside it.
   conditions = Conditions {

@@ -98,6 +98,32 @@ test "a file with no route is told why" {
   })
 }
 
+test "every --keep counts, wherever it stands and for each file" {
+  in_office(() => {
+    write_file("b.wpd", "WPC claim 2")
+    result = convert(
+      each(
+        "--keep page-numbers --keep tracked-changes a.wpd b.wpd",
+        "--keep=tracked-changes a.wpd b.wpd --keep=page-numbers",
+        "a.wpd --keep page-numbers b.wpd --keep tracked-changes --keep page-numbers",
+      )
+    )
+
+    reason = "no route from wpd to txt keeps all that you require "
+      + "(the cheapest would lose page-numbers)"
+    expect result.exit_code == 1 and Exec.calls.is_empty()
+    expect result.stderr == "readable: a.wpd: {reason}\nreadable: b.wpd: {reason}\n"
+  })
+}
+
+test "a note says what was required and what was left out" {
+  in_office(() => {
+    expect convert("a.wpd --keep page-numbers --without unrtf --without wpd2rtf").exit_code == 0
+    expect read_file("out/a.wpd.txt.note")
+      == "Conversion note\n{direct_route}Required: page-numbers\nLeft out: unrtf, wpd2rtf\n"
+  })
+}
+
 test "a file that can't be identified needs --from" {
   in_office(() => {
     write_file("empty", "")
@@ -120,6 +146,8 @@ test "one bad file doesn't stop the others" {
 test "a misspelled option or a bad drawer stops everything" {
   in_office(() => {
     expect plan("a.wpd --keep pages") == refusal(2, "the drawer has no feature called `pages`")
+    expect plan("a.wpd --keep page-numbers --keep changes")
+      == refusal(2, "the drawer has no feature called `changes`")
     expect plan("a.wpd --to text") == refusal(2, "the drawer has no format called `text`")
     expect plan("a.wpd --from wp") == refusal(2, "the drawer has no format called `wp`")
     expect plan("a.wpd --without x") == refusal(2, "the drawer has no converter called `x`")
