@@ -5,7 +5,7 @@ import ./drawer { Converter, Drawer }
 import ./endings { Ending }
 import ./inspection { Flaw, Inspector }
 import ./original { Original }
-import ./pipeline { Conditions }
+import ./pipeline { Conditions, StageReport }
 import ./routes { Route }
 
 // The output of a chain in which every stage went well.
@@ -24,6 +24,14 @@ pub type Outcome = finished(Product) | broke_down(Breakdown)
 // The file needs no converter, but isn't what its format says.
 pub data BadOriginal { flaw: Flaw }
 
+spec fn is_first_to_fail(converter: Text, route: [Converter], reports: [StageReport]) -> Bool {
+  reports.size == route.size and any stage in 0..route.size {
+    route[stage].name == converter
+      and not endings.went_well(reports[stage].ending)
+      and every earlier in 0..stage { endings.went_well(reports[earlier].ending) }
+  }
+}
+
 // The output goes to a file in `scratch` that has no name, so that nothing of a failed chain is
 // left behind, even after a kill.
 pub fn run(
@@ -34,6 +42,31 @@ pub fn run(
   conditions: Conditions,
 ) -> Outcome {
   claim if succeeds and result is :finished(product) { product.route == route }
+
+  // A product is what this route wrote from this document, and has the pipeline's own records.
+  claim pipeline.run.calls.size <= 1
+  claim if succeeds and result is :finished(product) {
+    any pipeline.run(chain, _, source, output, _) returned reports {
+      chain == route
+        and identical(source, document.path)
+        and identical(output, product.output)
+        and product.stage_endings == reports.map(report => report.ending)
+    }
+  }
+
+  // The converter that's named is the first that didn't go well.
+  claim if succeeds and result is :broke_down(breakdown) {
+    any pipeline.run(chain) returned reports {
+      chain == route and is_first_to_fail(breakdown.converter, route, reports)
+    }
+  }
+
+  // There's no verdict until the document is known not to have changed meanwhile.
+  claim if succeeds {
+    after pipeline.run returned _ { Original.check_unchanged returned _ }
+  }
+
+  claim if succeeds and route.is_empty() { copy_checked returned _ }
 
   output = file_changes.create_unnamed(scratch)
   if route.is_empty() { copy_checked(document, tools, output) }

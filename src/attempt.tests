@@ -69,3 +69,10 @@ test "a file that changes meanwhile gives no product" {
     expect process.wait_for_exit(1m) == 0 and process.stdout() == "changed\n"
   })
 }
+
+test "a file that needs no converter is checked all the way through" {
+  with_converters(() => {
+    write_file("long", "word ".repeat(100_000) + "\0")
+    expect run_command("long").stdout == "isn't UTF-8 text\n"
+  })
+}
