@@ -84,6 +84,10 @@ pub fn run(
 }
 
 fn copy_checked(document: Original, tools: Drawer, output: io.File) {
+  // Each chunk is checked before it's written, and so is the end of the document.
+  claim before io.File.add(_, chunk) { last Inspector.add(_, chunk) returned none }
+  claim if succeeds { last Inspector.flaw_at_end returned none }
+
   var inspector = Inspector(tools.format(document.format) else panic("its format is declared"))
   io.open(document.path).read_with(chunk => {
     if inspector.add(chunk) is some(flaw) { fail BadOriginal { flaw } }

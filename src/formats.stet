@@ -10,7 +10,20 @@ pub data Format {
 }
 
 // How many bytes it takes to tell whether a file begins as this format does.
-pub fn Format.opening_size(self) -> Size { @openings.map(opening => opening.size).max() else 0 }
+pub fn Format.opening_size(self) -> Size {
+  claim every opening in @openings { opening.size <= result }
+
+  @openings.map(opening => opening.size).max() else 0
+}
+
+// Whether the stream begins with one of the format's openings, if it has any.
+pub spec fn opens_as(stream: [u8], format: Format) -> Bool {
+  format.openings.size == 0 or any opening in format.openings {
+    opening.size <= stream.size and every at, expected in opening {
+      if expected is some(byte) { stream[at] == byte }
+    }
+  }
+}
 
 fn begins_with(head: [u8], opening: Opening) -> Bool {
   opening.size <= head.size
@@ -19,6 +32,8 @@ fn begins_with(head: [u8], opening: Opening) -> Bool {
 
 // Whether a file that begins with `head` could be in this format.
 pub fn Format.can_begin_with(self, head: [u8]) -> Bool {
+  claim result == opens_as(head, self)
+
   @openings.is_empty() or @openings.any(opening => begins_with(head, opening))
 }
 

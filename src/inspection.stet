@@ -8,44 +8,99 @@ pub table Flaw  | description: Str {
   blank         | "is blank"
 }
 
+// Whether a whole stream is what its format says.
+pub spec fn fits(stream: [u8], format: Format) -> Bool {
+  stream.size > 0
+    and formats.opens_as(stream, format)
+    and (not format.is_text or (is_clean_text(stream) and has_content(stream)))
+}
+
+spec fn is_clean_text(bytes: [u8]) -> Bool { is_utf8(bytes) and not bytes.has(0) }
+
+spec fn has_content(text: [u8]) -> Bool {
+  any point in utf8_chars(text) { not is_blank_point(point) }
+}
+
+// Unicode's white space, and the byte-order mark.
+spec fn is_blank_point(point: Int) -> Bool {
+  point is 9..=13 | 0x20 | 0x85 | 0xa0 | 0x1680 | 0x2000..=0x200a
+    or point is 0x2028 | 0x2029 | 0x202f | 0x205f | 0x3000 | 0xfeff
+}
+
 pub type Inspector {
-  format: Format,
-  head: List<u8> = [],          // The stream's first bytes, as far as the longest opening.
-  partial_char: List<u8> = [],  // The start of a character that the last chunk cut in two.
+  pub readonly format: Format,
+  pub readonly flaw: Flaw? = none,  // The first that was found. Nothing that follows can clear it.
+  head: List<u8> = [],              // The stream's first bytes, as far as the longest opening.
+  partial_char: List<u8> = [],      // The start of a character that the last chunk cut in two.
   is_empty: Bool = true,
   is_blank: Bool = true,
+  pub readonly stream: ProofOnly<List<u8>> = proof_only([]),  // All that has been added.
+  text: ProofOnly<List<u8>> = proof_only([]),  // The part of it that has passed for text.
 }
+  claim @is_empty or @stream.size > 0
+  claim @head.is_prefix_of(@stream)
+  claim @flaw is not none or @head.size == min(@stream.size, @format.opening_size())
+  claim is_clean_text(@text) and (@is_blank or has_content(@text))
+  claim if @format.is_text and @flaw is none { @stream == @text + @partial_char }
 
 pub fn Inspector.new(format: Format) -> Inspector { Inspector { format } }
 
 // Whether enough has arrived to show that the stream begins as it should.
 pub fn Inspector.has_good_opening(self) -> Bool { @format.can_begin_with(@head) }
 
-// Looks at the next chunk, and returns the flaw that it shows, if any.
+// Looks at the next chunk, and returns the flaw that the stream has shown so far, if any.
 pub fn Inspector.add(edit self, chunk: [u8]) -> Flaw? {
+  claim @stream == old @stream + chunk and @format == old @format
+  claim result == @flaw and (old @flaw is none or @flaw == old @flaw)
+
+  @stream = proof_only(@stream + chunk)
+  if @flaw is not none { return @flaw }
   if not chunk.is_empty() { @is_empty = false }
 
   opening_size = @format.opening_size()
   @head.extend(chunk.first_items(opening_size - @head.size))
-  if @head.size == opening_size and not @has_good_opening() { return :wrong_opening }
+  if @head.size == opening_size and not @format.can_begin_with(@head) {
+    @flaw = :wrong_opening
+  } else if @format.is_text {
+    bytes = concat([@partial_char, chunk])
+    if clean_text(bytes.trim_partial_char()) is some(text) {
+      proof utf8_join(@text, text)
+      proof utf8_chars_join(@text, text)
+      @is_blank = @is_blank and is_all_blank(text)
+      @text = proof_only(@text + text)
+      @partial_char = bytes[text.size..]
+    } else {
+      @flaw = :not_text
+    }
+  }
 
-  if @format.is_text { @add_text(chunk) } else { none }
+  @flaw
 }
 
-fn Inspector.add_text(edit self, chunk: [u8]) -> Flaw? {
-  bytes = concat([@partial_char, chunk])
-  text = bytes.trim_partial_char().utf8() else return :not_text
-
-  // UTF-16 and many binary formats pass for UTF-8, apart from their zero bytes.
-  if text.has('\0') { return :not_text }
-
-  @is_blank = @is_blank and text.chars.all(char => char.is_space() or char == '\u{feff}')
-  @partial_char = bytes[text.size..]
-  none
+// UTF-16 and many binary formats pass for UTF-8, apart from their zero bytes.
+fn clean_text(bytes: [u8]) -> Str? {
+  text = try bytes.utf8()
+  if text.has('\0') { none } else { text }
 }
 
-// Returns the flaw that the stream has if it ends here, supposing that `add` found none.
+fn is_all_blank(text: Str) -> Bool {
+  claim result or has_content(text)
+
+  for char in text.chars {
+    invariant not has_content(_rest) or has_content(text)
+
+    if not char.is_space() and char != '\u{feff}' { return false }
+  }
+
+  true
+}
+
+// Returns the flaw that the stream has if it ends here.
 pub fn Inspector.flaw_at_end(self) -> Flaw? {
+  claim if result is none { fits(@stream, @format) }
+  claim @flaw is none or result == @flaw
+
+  if @flaw is not none { return @flaw }
   if @is_empty { return :empty }
   if not @has_good_opening() { return :wrong_opening }
   if not @partial_char.is_empty() { return :not_text }

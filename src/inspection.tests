@@ -24,6 +24,12 @@ test "a wrong opening is found before the stream ends" {
   expect inspector.add("D") == :wrong_opening
 }
 
+test "a flaw isn't cleared by what follows it" {
+  var inspector = Inspector(plain_text)
+  expect inspector.add("ok") is none and inspector.add([0xff]) == :not_text
+  expect inspector.add("fine") == :not_text and inspector.flaw_at_end() == :not_text
+}
+
 test "text has to be UTF-8 to its end, with something in it" {
   size = each(1, 2, 3, 100)
   expect inspect(plain_text, "§ 112 — 5 µm 😀", size) is none
