@@ -6,7 +6,7 @@ import io
 import tasks
 import ./drawer { Converter, Drawer }
 import ./endings { Ending }
-import ./inspection { Flaw, Inspector }
+import ./inspection { Inspector }
 
 pub data Conditions {
   folder: Path,          // Where the converters run.
@@ -30,12 +30,34 @@ type Stage {
   backlog: List<u8> = [],      // Its output that the next stage hasn't taken yet.
   is_held_back: Bool = false,  // The next stage's input is full, so this one isn't being read.
   time_used: Duration = 0s,
-  flaw: Flaw? = none,
   errors: List<u8> = [],
-  ending: Ending? = none,
+  exit: exec.RunResult? = none,
 }
 
+// The flaw is the inspector's own, and isn't kept anywhere else, so it can't be lost on the way.
+fn Stage.ending(self) -> Ending? {
+  exit = try @exit
+  flaw = if exit.status is :exited(0) { @inspector.flaw_at_end() } else { @inspector.flaw }
+  Ending { status: exit.status, has_all_output: exit.complete, flaw }
+}
+
+fn Stage.has_ended_well(self) -> Bool { @ending() is some(ending) and ending.fault() is none }
+
 type Pipeline { stages: List<Stage> = [], processes: Children<Int>, time_limit: Duration }
+
+// All that the stage's process has been reported to write, so far.
+spec fn output_of(stage: Int) -> [u8] {
+  Children<Int>.next.calls.flat_map(call => {
+    if call.result is some(some(:output(index, chunk))) and index == stage { chunk } else { [] }
+  })
+}
+
+// Whether its process has been reported to exit with 0, and to leave no work running.
+spec fn has_exited_cleanly(stage: Int) -> Bool {
+  any Children<Int>.next returned some(:exited(index, exit)) {
+    index == stage and exit.status is :exited(0) and exit.complete
+  }
+}
 
 // Feeds `source` through the route, adds the last stage's output to `output` whatever becomes of
 // the chain, and reports on each stage once they have all ended.
@@ -48,12 +70,30 @@ pub fn run(
 ) -> List<StageReport> {
   claim if succeeds { result.size == route.size }
 
+  // A stage only gets a clean record if it exited cleanly, and all its output fits its format.
+  claim if succeeds {
+    every stage, report in result {
+      if endings.went_well(report.ending) {
+        has_exited_cleanly(stage)
+          and tools.format(route[stage].to) is some(format)
+          and inspection.fits(output_of(stage), format)
+      }
+    }
+  }
+
   var pipeline = Pipeline {
     processes: Children<Int>.new(max_queued_bytes),
     time_limit: conditions.time_limit,
   }
 
   for index, link in route {
+    invariant pipeline.stages.size == index
+    invariant every at, stage in pipeline.stages {
+      stage.exit is none
+        and stage.inspector.stream.size == 0
+        and tools.format(route[at].to) == stage.inspector.format
+    }
+
     // The first converter gets the file itself, so it can seek in it, or open /dev/stdin.
     input: exec.Stdio = if index == 0 { :file(source, :read) } else { :pipe }
     pipeline.start(link, tools, input, conditions.folder)
@@ -84,15 +124,42 @@ fn Pipeline.start(edit self, link: Converter, tools: Drawer, input: exec.Stdio, 
   @stages.push(Stage { inspector: Inspector(format) })
 }
 
+// Whether each stage's inspector has seen just what its process wrote, and a clean exit is real.
+spec fn is_up_to_date(stages: [Stage], at_start: [Stage]) -> Bool {
+  stages.size == at_start.size and every index, stage in stages {
+    stage.inspector.format == at_start[index].inspector.format
+      and stage.inspector.stream == output_of(index)
+      and if stage.exit is some(exit) and exit.status is :exited(0) and exit.complete {
+        has_exited_cleanly(index)
+      } else {
+        true
+      }
+  }
+}
+
 fn Pipeline.run_to_end(edit self, output: io.File) {
+  proved require every stage in @stages { stage.exit is none and stage.inspector.stream.size == 0 }
+  claim if succeeds { is_up_to_date(@stages, old @stages) }
+
   while not @processes.is_empty() {
-    holdup = @stages.find_where(stage => stage.ending is none and not stage.is_held_back)
+    invariant is_up_to_date(@stages, old @stages)
+
+    holdup = @stages.find_where(stage => stage.exit is none and not stage.is_held_back)
     round_start = Clock.monotonic()
     tasks.limit_waits(tick, () => @processes.wait())
     if tasks.is_canceled() { fail output.error(:canceled) }
 
-    while @processes.next() is some(event) { @handle(event) }
-    for index in 0..@stages.size - 1 { @pass_on(index) }
+    while @processes.next() is some(event) {
+      invariant is_up_to_date(@stages, old @stages)
+
+      @handle(event)
+    }
+
+    for index in 0..@stages.size - 1 {
+      invariant is_up_to_date(@stages, old @stages)
+
+      @pass_on(index)
+    }
 
     edit last = @stages.last() else panic("there's a stage for each process")
     output.add(last.backlog)
@@ -117,24 +184,20 @@ fn Pipeline.handle(edit self, event: children.Event<Int>) {
   match event {
     :output(index, chunk) => {
       edit stage = @stages[index]
-      if stage.flaw is not none { return }
-
-      stage.flaw = stage.inspector.add(chunk)
-      if stage.flaw is none { stage.backlog.extend(chunk) } else { @stop_from(index) }
+      is_stopped = stage.inspector.flaw is not none
+      if stage.inspector.add(chunk) is none {
+        stage.backlog.extend(chunk)
+      } else if not is_stopped {
+        @stop_from(index)
+      }
     }
     :error(index, chunk) => {
       edit stage = @stages[index]
       stage.errors = copy concat([stage.errors, chunk]).last_items(kept_error_bytes)
     }
-    :exited(index, result) => {
-      edit stage = @stages[index]
-      if stage.flaw is none and result.status is :exited(0) {
-        stage.flaw = stage.inspector.flaw_at_end()
-      }
-
-      ending = Ending { status: result.status, has_all_output: result.complete, flaw: stage.flaw }
-      stage.ending = ending
-      if ending.fault() is not none { @stop_from(index + 1) }
+    :exited(index, exit) => {
+      @stages[index].exit = exit
+      if not @stages[index].has_ended_well() { @stop_from(index + 1) }
     }
     :writable(_) => {}  // Every backlog is tried after each round.
   }
@@ -159,12 +222,12 @@ fn Pipeline.pass_on(edit self, index: Int) {
   stage.backlog.clear()
 
   // The next stage only sees its input end if that input is whole.
-  if stage.ending is some(ending) and ending.fault() is none { @processes.close(index + 1) }
+  if stage.has_ended_well() { @processes.close(index + 1) }
 }
 
 fn Stage.report(self) -> StageReport {
   StageReport {
-    ending: @ending else panic("every process has ended"),
+    ending: @ending() else panic("every process has ended"),
     last_words: (@errors.utf8_lossy().trim().lines().last() else "").trim(),
   }
 }

@@ -116,3 +116,18 @@ test "a stage that exits with 0 and no output has failed" {
     "ok; its output is empty; it was stopped",
   )
 }
+
+test "a flaw stays on the record, though good output and an exit with 0 follow it" {
+  stubborn = Script {
+    ignores_signals: true,
+    steps: [:read_to_end, :stdout("no"), :sleep(500ms), :stdout("X:fine")],
+  }
+
+  expect_endings(
+    writes("X:a"),
+    stubborn,
+    writes("X:c"),
+    "ok; its output has the wrong opening bytes; it was stopped",
+    () => { expect Exec.stdin_of(2) == "" },
+  )
+}

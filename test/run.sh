@@ -137,6 +137,9 @@ chain 'the second hangs, and ignores SIGTERM' 'gzip -d' 'trap "" TERM; echo $$ >
 expect_detour 'second failed: it ran out of time' --timeout 3s
 is_gone tools/pid || die 'a process was left running'
 
+chain 'the first writes junk for ever, and ignores SIGTERM' 'trap "" TERM; exec yes junk' 'cat'
+expect_detour 'first failed: its output has the wrong opening bytes'
+
 chain 'the first never stops writing' 'exec yes DOC' 'cat > /dev/null'
 expect_detour 'first failed: it ran out of time' --timeout 3s
 
