@@ -43,6 +43,10 @@ fn Stage.ending(self) -> Ending? {
 
 fn Stage.has_ended_well(self) -> Bool { @ending() is some(ending) and ending.fault() is none }
 
+spec fn Stage.has_failed(self) -> Bool {
+  @inspector.flaw is not none or (@ending() is some(ending) and not endings.went_well(ending))
+}
+
 type Pipeline { stages: List<Stage> = [], processes: Children<Int>, time_limit: Duration }
 
 // All that the stage's process has been reported to write, so far.
@@ -69,6 +73,8 @@ pub fn run(
   conditions: Conditions,
 ) -> List<StageReport> {
   claim if succeeds { result.size == route.size }
+  claim never uses Children.stop except [Pipeline.stop_from, Children.stop_all]
+  claim never uses Children.close except [Pipeline.pass_on]
 
   // A stage only gets a clean record if it exited cleanly, and all its output fits its format.
   claim if succeeds {
@@ -81,6 +87,15 @@ pub fn run(
     }
   }
 
+  // The programs that it starts are the route's, in order, and each is filed under its own stage.
+  // A command that can't be started, such as one with no name, has no words.
+  claim before exec.start(command, _) {
+    route.get(exec.start.calls.size) is some(link)
+      and (command.words().is_empty() or command.words() == link.command)
+  }
+
+  claim before Children<Int>.add(_, stage, _, _, _) { stage == exec.start.calls.size - 1 }
+
   var pipeline = Pipeline {
     processes: Children<Int>.new(max_queued_bytes),
     time_limit: conditions.time_limit,
@@ -88,6 +103,7 @@ pub fn run(
 
   for index, link in route {
     invariant pipeline.stages.size == index
+    invariant exec.start.calls.size == index
     invariant every at, stage in pipeline.stages {
       stage.exit is none
         and stage.inspector.stream.size == 0
@@ -205,12 +221,24 @@ fn Pipeline.handle(edit self, event: children.Event<Int>) {
 
 // The earlier stages run on, since one of them may yet turn out to be the cause.
 fn Pipeline.stop_from(edit self, first: Int) {
+  // No stage is stopped unless it has failed, or an earlier one has.
+  proved require any index, stage in @stages { index <= first and stage.has_failed() }
+  claim before Children<Int>.stop(_, index) { index >= first }
+
   for index in first..@stages.size { @processes.stop(index) }
 }
 
 // Gives a stage's output to the next. If that one has gone, the output is dropped, so the stage can
 // still finish and be judged by itself, where a shell would have it killed by SIGPIPE.
 fn Pipeline.pass_on(edit self, index: Int) {
+  // The next stage only sees its input end if that input is whole.
+  claim before Children<Int>.close(_, next) {
+    next == index + 1
+      and (old @stages)[index].ending() is some(ending)
+      and endings.went_well(ending)
+      and not Children<Int>.send returned :full
+  }
+
   edit stage = @stages[index]
   if not stage.inspector.has_good_opening() { return }
 
@@ -220,8 +248,6 @@ fn Pipeline.pass_on(edit self, index: Int) {
   if stage.is_held_back { return }
 
   stage.backlog.clear()
-
-  // The next stage only sees its input end if that input is whole.
   if stage.has_ended_well() { @processes.close(index + 1) }
 }
 

@@ -29,12 +29,18 @@ fn run_chain() -> u8 {
   0
 }
 
-fn expect_endings(a: Script, b: Script, c: Script, expected: Str, check: fn() = nothing_more) {
+fn with_chain(a: Script, b: Script, c: Script, check: fn([Str])) {
   scenarios.run(run_chain, autostart: false, files: [("in", "X:original")], () => {
     Exec.register("a", a)
     Exec.register("b", b)
     Exec.register("c", c)
-    expect run_command("").stdout.lines().join("; ") == expected
+    check(run_command("").stdout.lines())
+  })
+}
+
+fn expect_endings(a: Script, b: Script, c: Script, expected: Str, check: fn() = nothing_more) {
+  with_chain(a, b, c, verdicts => {
+    expect verdicts.join("; ") == expected
     check()
   })
 }
@@ -130,4 +136,45 @@ test "a flaw stays on the record, though good output and an exit with 0 follow i
     "ok; its output has the wrong opening bytes; it was stopped",
     () => { expect Exec.stdin_of(2) == "" },
   )
+}
+
+table Conduct      | verdict: Str {
+  works            | "ok"
+  works_slowly     | "ok"
+  fails_at_once    | "it exited with code 1"
+  fails_at_the_end | "it exited with code 2"
+  is_no_program    | "it couldn't start: it isn't a program"
+  hangs            | "it ran out of time"
+  writes_junk      | "its output has the wrong opening bytes"
+  writes_nothing   | "its output is empty"
+}
+
+fn Conduct.script(self, output: Str) -> Script {
+  match self {
+    :works => writes(output)
+    :works_slowly => Script { steps: [:sleep(20s), :read_to_end, :sleep(20s), :stdout(output)] }
+    :fails_at_once => Script { code: 1 }
+    :fails_at_the_end => Script { code: 2, steps: [:stdout(output), :read_to_end, :sleep(5s)] }
+    :is_no_program => Script { runnable: false }
+    :hangs => Script { steps: [:sleep(1h)] }
+    :writes_junk => Script { steps: [:stdout("junk"), :sleep(1h)] }
+    :writes_nothing => writes("")
+  }
+}
+
+test "whatever the others do, the first stage to misbehave is the first with a fault" (
+  conducts: [Conduct; 3],
+  is_long: Bool,
+) {
+  outputs = ["a", "b", "c"].map(name => (if is_long { long_stream() } else { "X:" }) + name)
+  scripts = [0, 1, 2].map(stage => conducts[stage].script(outputs[stage]))
+  with_chain(scripts[0], scripts[1], scripts[2], verdicts => {
+    for stage, conduct in conducts {
+      expect verdicts[stage] == conduct.verdict
+      if conduct.verdict != "ok" { return }
+      if stage > 0 { expect Exec.stdin_of(stage) == outputs[stage - 1] }
+    }
+
+    expect read_file("out") == outputs[2]
+  })
 }
