@@ -63,7 +63,9 @@ pub fn convert(
 
   folder = io.Folder.open_or_create(into)
   name = "{document.base_name()}.{request.to}"
-  delivery.check_name_is_free(folder, name)  // This saves waiting for a result that can't be kept.
+
+  // This saves waiting for a result that can't be kept.
+  _ = delivery.check_name_is_free(folder, name)
 
   // Each breakdown takes a converter out of play, so the routes run out in the end.
   var remaining = request, breakdowns = List<Breakdown>()

@@ -10,16 +10,18 @@ const note_heading = "Conversion note\n"
 fn note_name(result_name: Str) -> Text { "{result_name}.note" }
 
 // Fails if delivering under this name would replace anything but a note that has no result, which
-// a killed run can leave.
-pub fn check_name_is_free(folder: io.Folder, name: Str) {
+// a killed run can leave. Returns whether there's such a note.
+pub fn check_name_is_free(folder: io.Folder, name: Str) -> Bool {
   if folder.exists(name) { fail folder.error(name, :exists) }
 
   note = note_name(name)
-  stat = folder.stat(note) else return
+  stat = folder.stat(note) else return false
   is_a_note = stat.kind is :file
     and folder.open(note).read_exact(0, note_heading.size) is some(start)
     and start == note_heading.bytes
   if not is_a_note { fail folder.error(note, :exists) }
+
+  true
 }
 
 pub fn deliver(folder: io.Folder, name: Str, product: Product, note: Str) {
@@ -27,12 +29,12 @@ pub fn deliver(folder: io.Folder, name: Str, product: Product, note: Str) {
   proved require note.bytes.contains(wording.loss_line(routes.losses(product.route)))
 
   // That note is on the disk before the result appears.
-  claim before io.Folder.save(_, _, saved, _, durable) {
+  claim before io.Folder.save_new(_, _, saved, _, durable) {
     durable and saved == note_heading.bytes + note.bytes
   }
 
   claim before io.Folder.rename_new(_, _, delivered, _, _) {
-    delivered == name and io.Folder.save(path: note_name(name)) returned _
+    delivered == name and io.Folder.save_new(path: note_name(name)) returned _
   }
 
   claim before io.File.read_with(source, _, _, _) { identical(source, product.output) }
@@ -40,13 +42,16 @@ pub fn deliver(folder: io.Folder, name: Str, product: Product, note: Str) {
 
   // Without the lock, two runs could leave one's result beside the other's note.
   _lock = folder.lock()
-  check_name_is_free(folder, name)
+  has_stray_note = check_name_is_free(folder, name)
+  if has_stray_note { folder.remove(note_name(name)) }
 
   draft = ".{name}.partial"
   folder.remove(draft)  // A killed run may have left it.
   {
     folder.stage_with(name, at: draft, add => product.output.read_with(chunk => add(chunk)))
-    folder.save(note_name(name), note_heading + note)
+
+    // The copy may have taken minutes, so either name may have been taken since the check.
+    folder.save_new(note_name(name), note_heading + note)
     folder.rename_new(draft, name) catch io.Error { reason: :exists, .. } {
       folder.remove(note_name(name))  // Another program took the name, so this isn't its note.
       fail folder.error(name, :exists)

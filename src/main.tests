@@ -1,5 +1,6 @@
 // These tests run the real main on a simulated machine.
 import exec { Script }
+import sim
 import server/scenarios {
   CommandResult, check_all_or_nothing, check_concurrent, read_file, run_command, start_command,
   wait, write_file,
@@ -181,6 +182,42 @@ test "the user's files aren't overwritten" {
     write_file(path, "my own work, which took all week")
     expect convert("a.wpd") == refusal(1, "a.wpd: {path}: it already exists")
     expect read_file(path) == "my own work, which took all week"
+  })
+}
+
+test "a note and a draft that a killed run left are replaced" {
+  in_office(() => {
+    write_file("out/a.wpd.txt.note", "Conversion note\n" + direct_route)
+    write_file("out/.a.wpd.txt.partial", "claim")
+    expect convert("a.wpd").exit_code == 0
+    expect read_file("out/a.wpd.txt.note") == "Conversion note\n" + cheapest_route
+    expect read_file("out/.a.wpd.txt.partial") is none
+  })
+}
+
+// Saves a file as another program would, unless the name is taken by then.
+fn save_own_work(path: Str) -> Bool {
+  is_free = read_file(path) is none
+  if is_free { write_file(path, "my own work") }
+  is_free
+}
+
+test "a file that the user saves during a run isn't overwritten either" {
+  in_office(() => {
+    path = each("out/a.wpd.txt", "out/a.wpd.txt.note")
+    operation = each(1..=70)
+    (result, was_saved) =
+      sim.pause_at_file_operation(operation, 1m, () => convert("a.wpd"), _ => save_own_work(path))
+
+    if operation == 70 { expect was_saved is none }  // So no operation was left out.
+    if was_saved == true {
+      expect result.exit_code == 1 and result.stderr.contains("{path}: it already exists")
+      for name in ["out/a.wpd.txt", "out/a.wpd.txt.note", "out/.a.wpd.txt.partial"] {
+        expect if name == path { read_file(name) == "my own work" } else { read_file(name) is none }
+      }
+    } else {
+      expect result.exit_code == 0 and read_file("out/a.wpd.txt") == "claim 1, by way of RTF"
+    }
   })
 }
 
