@@ -9,9 +9,19 @@ const note_heading = "Conversion note\n"
 
 fn note_name(result_name: Str) -> Text { "{result_name}.note" }
 
+fn draft_name(result_name: Str) -> Text { ".{result_name}.partial" }
+
 // Fails if delivering under this name would replace anything but a note that has no result, which
 // a killed run can leave. Returns whether there's such a note.
 pub fn check_name_is_free(folder: io.Folder, name: Str) -> Bool {
+  claim if succeeds { io.Folder.exists(path: name) returned false }
+  claim if succeeds and result {
+    io.Folder.open(path: note_name(name)) returned _
+      and any io.File.read_exact(_, at, _) returned some(start) {
+        at == 0 and start == note_heading.bytes
+      }
+  }
+
   if folder.exists(name) { fail folder.error(name, :exists) }
 
   note = note_name(name)
@@ -37,15 +47,38 @@ pub fn deliver(folder: io.Folder, name: Str, product: Product, note: Str) {
     delivered == name and io.Folder.save_new(path: note_name(name)) returned _
   }
 
+  // The result only appears as a finished draft, and nothing but the product is read to make that.
+  claim before io.Folder.rename_new(_, staged, _, _, _) {
+    io.Folder.stage_with(at: staged, durable: true) returned _
+  }
+
   claim before io.File.read_with(source, _, _, _) { identical(source, product.output) }
   claim if succeeds { io.Folder.rename_new returned _ }
+
+  // None of these calls replaces a file. All that's removed is a draft, or a note with no result.
+  claim never uses files except [
+    files.read,
+    io.Folder.lock,
+    io.Folder.stage_with,
+    io.Folder.save_new,
+    io.Folder.rename_new,
+    io.Folder.remove,
+  ]
+
+  claim before io.Folder.remove(_, removed, _) {
+    removed == draft_name(name)
+      or (removed == note_name(name)
+        and not io.Folder.rename_new returned _
+        and (check_name_is_free(name: name) returned true
+          or io.Folder.save_new(path: removed) returned _))
+  }
 
   // Without the lock, two runs could leave one's result beside the other's note.
   _lock = folder.lock()
   has_stray_note = check_name_is_free(folder, name)
   if has_stray_note { folder.remove(note_name(name)) }
 
-  draft = ".{name}.partial"
+  draft = draft_name(name)
   folder.remove(draft)  // A killed run may have left it.
   {
     folder.stage_with(name, at: draft, add => product.output.read_with(chunk => add(chunk)))

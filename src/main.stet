@@ -1,5 +1,7 @@
 // The command line: reads the options and the drawer, and then takes each file in turn.
 import cli
+import exec
+import file_changes
 import io
 import printf
 import sockets
@@ -7,6 +9,7 @@ import system
 import tasks
 import ./attempt { BadOriginal }
 import ./conversion { NoRoute }
+import ./delivery
 import ./drawer { Converter, Drawer }
 import ./original { Unidentified }
 import ./pipeline { Conditions }
@@ -51,6 +54,21 @@ spec fn keeps_what_was_asked(route: [Converter]) -> Bool {
 claim before pipeline.run(route, _, _, _, _) { keeps_what_was_asked(route) }
 claim before wording.route_summary(_, _, route) { keeps_what_was_asked(route) }
 claim never uses programs except [pipeline.run]
+
+// Outside a delivery, it only makes the output folder and writes to files that have no name.
+claim never uses files except [
+  files.read,
+  io.Folder.open_or_create,
+  file_changes.create_unnamed,
+  io.File.add,
+  delivery.deliver,
+  exec.start,
+]
+
+// Starting a converter can open files for it, but just to read.
+claim before exec.start(_, streams) {
+  streams.input is :pipe | :file(_, :read) and streams.output is :pipe and streams.error is :pipe
+}
 
 // Whether this is just what the command line asks for, of a drawer and a document that were read.
 spec fn is_as_asked(request: Request, converters: [Converter]) -> Bool {
