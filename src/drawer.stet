@@ -20,6 +20,16 @@ pub type Drawer {
   pub readonly formats: List<Format> = [],
   pub readonly converters: List<Converter> = [],
 }
+  claim every converter in @converters {
+    any format in @formats { format.name == converter.from }
+      and any format in @formats { format.name == converter.to }
+      and every feature in converter.loses { @features.has(feature) }
+  }
+
+  // So leaving out a converter by its name leaves out no other.
+  claim every index, converter in @converters {
+    every earlier in 0..index { @converters[earlier].name != converter.name }
+  }
 
 pub fn Drawer.format(self, name: Str) -> read Format? {
   @formats.first_where(format => format.name == name)
@@ -98,6 +108,10 @@ fn Section.allow_only(self, keys: [Str]) {
 
 // Returns the line with this key, which has to be there exactly once.
 fn Section.line(self, key: Str) -> Line {
+  claim if succeeds {
+    every line in @lines { line.key != key or line == result }
+  }
+
   match @lines.filter(line => line.key == key) {
     [] => fail @heading.mistake("{@heading.value} needs a `{key}` line")
     [line] => line
@@ -163,6 +177,17 @@ fn parse_opening(text: Str) -> Opening? {
 }
 
 fn Drawer.add_converter(edit self, section: Section) {
+  // It's added with every loss that's written under its heading.
+  claim if succeeds {
+    @converters.last() is some(added)
+      and added.name == section.heading.value
+      and every line in section.lines {
+        if line.key == "loses" and line.value != "nothing" {
+          every name in line.value.words() { added.loses.has(name) }
+        }
+      }
+  }
+
   if @has_converter(section.heading.value) { fail section.declared_twice() }
   section.allow_only(["from", "to", "cost", "loses", "run"])
   converter = Converter {
@@ -189,6 +214,11 @@ fn parse_cost(line: Line) -> u32 {
 
 // A converter has to say that it loses nothing, or a forgotten line would pass for that promise.
 fn Drawer.parse_losses(self, line: Line) -> List<Text> {
+  // No word of the line is dropped.
+  claim if succeeds and line.value != "nothing" {
+    every name in line.value.words() { result.has(name) }
+  }
+
   if line.value == "nothing" { return [] }
   if line.value.is_empty() { fail line.mistake("expected some features, or `nothing`") }
 

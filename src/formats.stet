@@ -51,6 +51,16 @@ pub type Identity = known(Text) | ambiguous(List<Text>) | unknown
 // Names the format of a file that begins with `head`. The most exact match wins, so that a format
 // can be told from a container, such as zip, that it's built on.
 pub fn identify(formats: [Format], head: [u8]) -> Identity {
+  // A file is never taken for a format that it doesn't begin as, or that declares no opening.
+  claim if result is :known(name) {
+    any format in formats {
+      format.name == name and format.openings.size > 0 and opens_as(head, format)
+    }
+  }
+
+  claim (result is :unknown)
+    == every format in formats { format.openings.size == 0 or not opens_as(head, format) }
+
   best = formats.filter_map(format => format.match_strength(head)).max() else return :unknown
   names = formats.filter(format => format.match_strength(head) == best).map(format => format.name)
   if names is [name] { :known(name) } else { :ambiguous(names) }
