@@ -176,6 +176,27 @@ test "a result is delivered with its note" {
   })
 }
 
+test "of two files with the same name, only the first is delivered" {
+  in_office(() => {
+    write_file("old/b", "WPC claim 2")
+    write_file("new/b", "RTF claim 2")
+    result = convert("old/b new/b")
+    expect result.exit_code == 1
+      and result.stderr == "readable: new/b: out/b.txt: it already exists\n"
+    expect (read_file("out/b.txt.note") else "").contains("File: old/b\nRoute: wpd to txt")
+  })
+}
+
+test "a folder, or a file that isn't the text that it's said to be, is refused" {
+  in_office(() => {
+    write_file("box/scan", "\u{c}")
+    expect convert("box") == refusal(1, "box: it's a folder")
+    expect convert("box/scan --from txt")
+      == refusal(1, "box/scan: it should already be txt, but is blank")
+    expect read_file("out/scan.txt") is none and read_file("out/scan.txt.note") is none
+  })
+}
+
 test "the user's files aren't overwritten" {
   in_office(() => {
     path = each("out/a.wpd.txt", "out/a.wpd.txt.note")
@@ -268,6 +289,15 @@ test "a failure is no excuse to lose what's required" {
       ]
     expect not Exec.calls.has(["wpd2txt"])
     expect read_file("out/a.wpd.txt") is none and read_file("out/a.wpd.txt.note") is none
+  })
+}
+
+test "a machine that can't start a process is no reason for a lossier route" {
+  in_office(() => {
+    Exec.spawn.answer_next(:failed(each(:busy, :too_many, :other)))
+    result = convert("a.wpd")
+    expect result.exit_code == 1 and not result.stderr.contains("failed:")
+    expect not Exec.calls.has(["wpd2txt"]) and read_file("out/a.wpd.txt") is none
   })
 }
 

@@ -41,6 +41,13 @@ test "a tie goes to fewer losses, and then to fewer converters" {
   expect names([pair[0], pair[1], link("clean", "wpd", "txt", 2)], to_text) == "clean"
 }
 
+test "the largest costs add up exactly" {
+  most = u32.max_value()
+  pair = [link("a", "wpd", "rtf", most), link("b", "rtf", "txt", 1)]
+  expect cost(pair) == 1 << 32
+  expect names([pair[0], pair[1], link("direct", "wpd", "txt", most)], to_text) == "direct"
+}
+
 test "a feature that's lost twice is listed once" {
   route = [link("a", "x", "y", 1, ["fonts", "notes"]), link("b", "y", "z", 1, ["pages", "fonts"])]
   expect losses(route) == ["fonts", "notes", "pages"]
@@ -51,14 +58,15 @@ type Price = u32 where it <= 5
 data Edge { from: Node, to: Node, price: Price, loses_pages: Bool }
 type Edges = List<Edge> where it.size <= 16
 
-// Tries every route that doesn't come back to a format, and returns the lowest cost.
-fn lowest_cost_by_trying_all(edges: [Edge], at: Int, visited: List<Int>) -> Int? {
-  if at == 4 { return 0 }
+// Tries every route that doesn't come back to a format. Returns the lowest cost, with the fewest
+// losses at that cost, and then the fewest converters.
+fn best_by_trying_all(edges: [Edge], at: Int, visited: List<Int>) -> (Int, Int, Int)? {
+  if at == 4 { return (0, 0, 0) }
   edges
     .filter(edge => edge.from == at and not visited.has(edge.to))
     .filter_map(edge => {
-      rest = try lowest_cost_by_trying_all(edges, edge.to, visited + [edge.to])
-      rest + edge.price
+      (price, loss_count, length) = try best_by_trying_all(edges, edge.to, visited + [edge.to])
+      (price + edge.price, loss_count + Int(edge.loses_pages), length + 1)
     })
     .min()
 }
@@ -72,6 +80,7 @@ test "agrees with trying every route" (edges: Edges, keeps_pages: Bool) {
 
   request = Request { from: "0", to: "4", keep: if keeps_pages { ["pages"] } else { [] } }
   usable = edges.filter(edge => not (keeps_pages and edge.loses_pages))
-  expect cheapest(converters, request).map(route => cost(route))
-    == lowest_cost_by_trying_all(usable, 0, [0])
+  found = cheapest(converters, request)
+    .map(route => (cost(route), Int(route.sum(step => step.loses.size)), Int(route.size)))
+  expect found == best_by_trying_all(usable, 0, [0])
 }
