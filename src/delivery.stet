@@ -1,5 +1,6 @@
 // Puts a result and its note in the output folder.
 import io
+import system
 import ./attempt { Product }
 import ./routes
 import ./wording
@@ -47,12 +48,15 @@ pub fn deliver(folder: io.Folder, name: Str, product: Product, note: Str) {
     delivered == name and io.Folder.save_new(path: note_name(name)) returned _
   }
 
-  // The result only appears as a finished draft, and nothing but the product is read to make that.
+  // The result only appears as a finished draft, and all of the product is read to make that.
   claim before io.Folder.rename_new(_, staged, _, _, _) {
     io.Folder.stage_with(at: staged, durable: true) returned _
   }
 
-  claim before io.File.read_with(source, _, _, _) { identical(source, product.output) }
+  claim before io.File.read_with(source, at, max_bytes, _) {
+    identical(source, product.output) and at == 0 and max_bytes == system.no_limit
+  }
+
   claim if succeeds { io.Folder.rename_new returned _ }
 
   // None of these calls replaces a file. All that's removed is a draft, or a note with no result.

@@ -32,6 +32,24 @@ type Stage {
   time_used: Duration = 0s,
   errors: List<u8> = [],
   exit: exec.RunResult? = none,
+  handed_on: ProofOnly<List<u8>> = proof_only([]),  // Its output that has left the backlog.
+}
+  // No byte of good output is dropped or repeated while it waits here.
+  claim @inspector.flaw is not none or @handed_on + @backlog == @inspector.stream
+
+fn Stage.clear_backlog(edit self) {
+  @handed_on = proof_only(@handed_on + @backlog)
+  @backlog.clear()
+}
+
+fn Stage.write_backlog(edit self, output: io.File) {
+  claim before io.File.add(file, bytes) { identical(file, output) and bytes == old @backlog }
+  claim if succeeds {
+    io.File.add.calls.size == 1 and io.File.add returned _ and @backlog.is_empty()
+  }
+
+  output.add(@backlog)
+  @clear_backlog()
 }
 
 // The flaw is the inspector's own, and isn't kept anywhere else, so it can't be lost on the way.
@@ -42,6 +60,10 @@ fn Stage.ending(self) -> Ending? {
 }
 
 fn Stage.has_ended_well(self) -> Bool { @ending() is some(ending) and ending.fault() is none }
+
+spec fn Stage.is_new(self) -> Bool {
+  @exit is none and @inspector.stream.size == 0 and @backlog.size == 0
+}
 
 spec fn Stage.has_failed(self) -> Bool {
   @inspector.flaw is not none or (@ending() is some(ending) and not endings.went_well(ending))
@@ -75,6 +97,7 @@ pub fn run(
   claim if succeeds { result.size == route.size }
   claim never uses Children.stop except [Pipeline.stop_from, Children.stop_all]
   claim never uses Children.close except [Pipeline.pass_on]
+  claim never uses Stage.clear_backlog except [Pipeline.pass_on, Stage.write_backlog]
 
   // A stage only gets a clean record if it exited cleanly, and all its output fits its format.
   claim if succeeds {
@@ -105,9 +128,7 @@ pub fn run(
     invariant pipeline.stages.size == index
     invariant exec.start.calls.size == index
     invariant every at, stage in pipeline.stages {
-      stage.exit is none
-        and stage.inspector.stream.size == 0
-        and tools.format(route[at].to) == stage.inspector.format
+      stage.is_new() and tools.format(route[at].to) == stage.inspector.format
     }
 
     // The first converter gets the file itself, so it can seek in it, or open /dev/stdin.
@@ -154,8 +175,13 @@ spec fn is_up_to_date(stages: [Stage], at_start: [Stage]) -> Bool {
 }
 
 fn Pipeline.run_to_end(edit self, output: io.File) {
-  proved require every stage in @stages { stage.exit is none and stage.inspector.stream.size == 0 }
+  proved require every stage in @stages { stage.is_new() }
   claim if succeeds { is_up_to_date(@stages, old @stages) }
+
+  // Nothing of the last stage's output is left unwritten.
+  claim if succeeds {
+    @stages.last() is none or @stages[@stages.size - 1].backlog.is_empty()
+  }
 
   while not @processes.is_empty() {
     invariant is_up_to_date(@stages, old @stages)
@@ -178,8 +204,7 @@ fn Pipeline.run_to_end(edit self, output: io.File) {
     }
 
     edit last = @stages.last() else panic("there's a stage for each process")
-    output.add(last.backlog)
-    last.backlog.clear()
+    last.write_backlog(output)
 
     // A much longer round means that this program was suspended or stuck on its disk, which isn't
     // the converter's doing.
@@ -231,6 +256,12 @@ fn Pipeline.stop_from(edit self, first: Int) {
 // Gives a stage's output to the next. If that one has gone, the output is dropped, so the stage can
 // still finish and be judged by itself, where a shell would have it killed by SIGPIPE.
 fn Pipeline.pass_on(edit self, index: Int) {
+  // The backlog is only cleared once it has been offered to the next stage, which had room.
+  claim before Stage.clear_backlog(cleared) {
+    cleared.backlog.is_empty()
+      or last Children<Int>.send(_, index + 1, cleared.backlog) returned :queued | :closed
+  }
+
   // The next stage only sees its input end if that input is whole.
   claim before Children<Int>.close(_, next) {
     next == index + 1
@@ -247,7 +278,7 @@ fn Pipeline.pass_on(edit self, index: Int) {
   @processes.pause(index, :output, stage.is_held_back)
   if stage.is_held_back { return }
 
-  stage.backlog.clear()
+  stage.clear_backlog()
   if stage.has_ended_well() { @processes.close(index + 1) }
 }
 

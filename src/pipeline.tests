@@ -59,6 +59,16 @@ test "each stage gets the whole output of the one before" {
   })
 }
 
+test "output that comes in pieces is passed on whole, even if its opening is cut" {
+  in_pieces = Script {
+    steps: [:read_to_end, :stdout("X"), :sleep(1s), :stdout(":one"), :sleep(1s), :stdout(" two")],
+  }
+
+  expect_endings(in_pieces, writes("X:b"), in_pieces, "ok; ok; ok", () => {
+    expect Exec.stdin_of(1) == "X:one two" and read_file("out") == "X:one two"
+  })
+}
+
 test "a stage that fails stops the later ones before their input ends" {
   fails_late = Script { code: 3, steps: [:stdout("X:half"), :stderr("hm\nbad block\n")] }
   expect_endings(
