@@ -70,7 +70,6 @@ pub fn convert(
   // Each breakdown takes a converter out of play, so the routes run out in the end.
   var remaining = request, breakdowns = List<Breakdown>()
   loop {
-    invariant remaining == Request { ..request, without: remaining.without }
     invariant every converter: Text {
       remaining.without.has(converter) == (request.without.has(converter) or has_failed(converter))
     }

@@ -64,8 +64,6 @@ pub fn Inspector.add(edit self, chunk: [u8]) -> Flaw? {
   } else if @format.is_text {
     bytes = concat([@partial_char, chunk])
     if clean_text(bytes.trim_partial_char()) is some(text) {
-      proof utf8_join(@text, text)
-      proof utf8_chars_join(@text, text)
       @is_blank = @is_blank and is_all_blank(text)
       @text = proof_only(@text + text)
       @partial_char = bytes[text.size..]

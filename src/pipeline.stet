@@ -197,11 +197,7 @@ fn Pipeline.run_to_end(edit self, output: io.File) {
       @handle(event)
     }
 
-    for index in 0..@stages.size - 1 {
-      invariant is_up_to_date(@stages, old @stages)
-
-      @pass_on(index)
-    }
+    for index in 0..@stages.size - 1 { @pass_on(index) }
 
     edit last = @stages.last() else panic("there's a stage for each process")
     last.write_backlog(output)

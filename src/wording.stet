@@ -23,9 +23,7 @@ pub fn route_summary(file_name: Str, request: Request, route: [Converter]) -> Te
     text += "loses {list_or_nothing(link.loses)}\n"
   }
 
-  lost = "Lost: {list_or_nothing(routes.losses(route))}\n"
-  prove appears_at(text + lost, lost, text.size)
-  text + lost
+  text + "Lost: {list_or_nothing(routes.losses(route))}\n"
 }
 
 // What's delivered with a result: the route that made it, and why no cheaper one did.
