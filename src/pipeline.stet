@@ -95,6 +95,9 @@ pub fn run(
   conditions: Conditions,
 ) -> List<StageReport> {
   claim if succeeds { result.size == route.size }
+
+  // The claims of these functions say when a stage may be cut off, or its output let go.
+  claim if succeeds { Children<Int>.stop_all never called }
   claim never uses Children.stop except [Pipeline.stop_from, Children.stop_all]
   claim never uses Children.close except [Pipeline.pass_on]
   claim never uses Stage.clear_backlog except [Pipeline.pass_on, Stage.write_backlog]
@@ -263,7 +266,8 @@ fn Pipeline.pass_on(edit self, index: Int) {
     next == index + 1
       and (old @stages)[index].ending() is some(ending)
       and endings.went_well(ending)
-      and not Children<Int>.send returned :full
+      and ((old @stages)[index].backlog.is_empty()
+        or last Children<Int>.send returned :queued | :closed)
   }
 
   edit stage = @stages[index]
