@@ -18,7 +18,8 @@
 6. None of my files is overwritten, and a result is whole or absent.
 
 ## Other rules
-- At equal cost, the route with fewer declared losses wins, and then the shorter one.
+- At equal cost, the route with fewer declared losses wins, and then the shorter one. A feature that
+  two of its converters lose counts twice.
 - The opening with the most exact bytes identifies a file. If two formats tie, or none matches, the
   file needs `--from`. A format with no `begins` line, such as plain text, is never guessed.
 - A file has to be a regular file. One that's already in the target format is checked and copied.
@@ -33,6 +34,7 @@
 - If this program runs out of disk, processes or descriptors, the file fails. That's no reason to
   take a lossier route.
 - If the result's name is taken, the file fails, even if an earlier run made that result. So of two
-  files with the same name, only the first is delivered to one folder.
+  files with the same name, only the first is delivered to one folder. It fails too if another
+  program takes the result's name or the note's during the run.
 - A killed run, or a failing disk, can leave a note with no result, and a hidden `.NAME.partial`.
   These are the only files that a later run replaces.
