@@ -2,8 +2,8 @@
 import exec { Script }
 import sim
 import server/scenarios {
-  CommandResult, check_all_or_nothing, check_concurrent, read_file, run_command, start_command,
-  wait, write_file,
+  CommandResult, check_all_or_nothing, check_concurrent, read_file, remove_file, run_command,
+  start_command, wait, write_file,
 }
 
 with scenarios
@@ -213,6 +213,18 @@ test "a note and a draft that a killed run left are replaced" {
     expect convert("a.wpd").exit_code == 0
     expect read_file("out/a.wpd.txt.note") == "Conversion note\n" + cheapest_route
     expect read_file("out/.a.wpd.txt.partial") is none
+  })
+}
+
+test "a note that the user wrote on is kept, though its result was moved away" {
+  in_office(() => {
+    expect convert("a.wpd").exit_code == 0
+    annotated = "Conversion note\n{cheapest_route}Claim 1 is on page 12.\n"
+    write_file("out/a.wpd.txt.note", annotated)
+    remove_file("out/a.wpd.txt")
+
+    expect convert("a.wpd") == refusal(1, "a.wpd: out/a.wpd.txt.note: it already exists")
+    expect read_file("out/a.wpd.txt.note") == annotated
   })
 }
 
