@@ -17,7 +17,8 @@ fn draft_name(result_name: Str) -> Text { ".{result_name}.partial" }
 pub fn check_name_is_free(folder: io.Folder, name: Str) -> Bool {
   claim if succeeds { io.Folder.exists(path: name) returned false }
   claim if succeeds and result {
-    io.Folder.open(path: note_name(name)) returned _
+    io.Folder.exists(path: draft_name(name)) returned true
+      and io.Folder.open(path: note_name(name)) returned _
       and any io.File.read_exact(_, at, _) returned some(start) {
         at == 0 and start == note_heading.bytes
       }

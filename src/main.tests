@@ -228,6 +228,45 @@ test "a note that the user wrote on is kept, though its result was moved away" {
   })
 }
 
+type Chore =
+  | convert_cheaply
+  | convert_directly
+  | remove_result
+  | remove_note
+  | write_on_result
+  | write_on_note
+
+type Chores = List<Chore> where it.size <= 8
+
+fn write_on(path: Str) {
+  write_file(path, concat([read_file(path) else "", "my own work\n"]))
+}
+
+test "whatever the user does between runs, a run only fills names that are free" (chores: Chores) {
+  in_office(() => {
+    paths = ["out/a.wpd.txt", "out/a.wpd.txt.note"]
+    for chore in chores {
+      match chore {
+        :remove_result => remove_file(paths[0])
+        :remove_note => remove_file(paths[1])
+        :write_on_result => write_on(paths[0])
+        :write_on_note => write_on(paths[1])
+        :convert_cheaply | :convert_directly => {
+          before = paths.map(path => read_file(path))
+          result =
+            convert(if chore is :convert_cheaply { "a.wpd" } else { "a.wpd --without unrtf" })
+          after = paths.map(path => read_file(path))
+          if before.all(file => file is none) {
+            expect result.exit_code == 0 and after.all(file => file is not none)
+          } else {
+            expect result.exit_code == 1 and after == before
+          }
+        }
+      }
+    }
+  })
+}
+
 // Saves a file as another program would, unless the name is taken by then.
 fn save_own_work(path: Str) -> Bool {
   is_free = read_file(path) is none
