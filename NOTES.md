@@ -36,5 +36,6 @@
 - If the result's name is taken, the file fails, even if an earlier run made that result. So of two
   files with the same name, only the first is delivered to one folder. It fails too if another
   program takes the result's name or the note's during the run.
-- A killed run, or a failing disk, can leave a note with no result, and a hidden `.NAME.partial`.
-  These are the only files that a later run replaces.
+- An interrupted run, or a failing disk, can leave a hidden `.NAME.partial`, and beside it a note with
+  no result. These are the only files that a later run replaces. Any other note is kept, and the
+  file fails, so to convert a file again, remove both its result and its note.

@@ -12,8 +12,9 @@ fn note_name(result_name: Str) -> Text { "{result_name}.note" }
 
 fn draft_name(result_name: Str) -> Text { ".{result_name}.partial" }
 
-// Fails if delivering under this name would replace anything but a note that has no result, which
-// a killed run can leave. Returns whether there's such a note.
+// Fails if delivering under this name would replace anything but the note of an unfinished
+// delivery, and returns whether there's such a note. It's told by the draft that's still beside it.
+// A note with no draft belongs to a result that the user has moved, and may have been written on.
 pub fn check_name_is_free(folder: io.Folder, name: Str) -> Bool {
   claim if succeeds { io.Folder.exists(path: name) returned false }
   claim if succeeds and result {
@@ -28,10 +29,11 @@ pub fn check_name_is_free(folder: io.Folder, name: Str) -> Bool {
 
   note = note_name(name)
   stat = folder.stat(note) else return false
-  is_a_note = stat.kind is :file
+  is_left_over = folder.exists(draft_name(name))
+    and stat.kind is :file
     and folder.open(note).read_exact(0, note_heading.size) is some(start)
     and start == note_heading.bytes
-  if not is_a_note { fail folder.error(note, :exists) }
+  if not is_left_over { fail folder.error(note, :exists) }
 
   true
 }
@@ -60,11 +62,12 @@ pub fn deliver(folder: io.Folder, name: Str, product: Product, note: Str) {
 
   claim if succeeds { io.Folder.rename_new returned _ }
 
-  // None of these calls replaces a file. All that's removed is a draft, or a note with no result.
+  // None of these calls replaces a file. All that's removed is a draft, or a draft's note.
   claim never uses files except [
     files.read,
     io.Folder.lock,
     io.Folder.stage_with,
+    io.Folder.sync,
     io.Folder.save_new,
     io.Folder.rename_new,
     io.Folder.remove,
@@ -87,6 +90,7 @@ pub fn deliver(folder: io.Folder, name: Str, product: Product, note: Str) {
   folder.remove(draft)  // A killed run may have left it.
   {
     folder.stage_with(name, at: draft, add => product.output.read_with(chunk => add(chunk)))
+    folder.sync()  // So that a power cut can't leave the note without its draft.
 
     // The copy may have taken minutes, so either name may have been taken since the check.
     folder.save_new(note_name(name), note_heading + note)
@@ -95,7 +99,15 @@ pub fn deliver(folder: io.Folder, name: Str, product: Product, note: Str) {
       fail folder.error(name, :exists)
     }
   } catch e {
-    as_cleanup(() => folder.remove(draft) catch _ {})  // The first failure is the one to report.
+    // The first failure is the one to report.
+    as_cleanup(() => give_up(folder, name, e) catch _ {})
     fail e
+  }
+}
+
+// Removes the draft, unless this run may have saved its note. Then the next run replaces both.
+fn give_up(folder: io.Folder, name: Str, cause: io.Error) {
+  if cause.reason is :exists or not folder.exists(note_name(name)) {
+    folder.remove(draft_name(name))
   }
 }

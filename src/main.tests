@@ -388,3 +388,22 @@ test "a signal ends the run, and isn't taken for a converter's failure" {
     expect Exec.calls.size == 2 and read_file("out/a.wpd.txt") is none
   })
 }
+
+test "wherever a signal lands, a rerun isn't refused for what the run left" {
+  in_office(() => {
+    operation = each(1..=70)
+    process = start_command("--drawer drawer --into out a.wpd")
+    (_, was_signaled) = sim.pause_at_file_operation(
+      operation,
+      1m,
+      () => process.wait_for_exit(1m),
+      _ => process.signal(:term),
+    )
+
+    if operation == 70 { expect was_signaled is none }  // So no operation was left out.
+    if read_file("out/a.wpd.txt") is none { expect convert("a.wpd").exit_code == 0 }
+    expect read_file("out/a.wpd.txt") == "claim 1, by way of RTF"
+    expect read_file("out/a.wpd.txt.note") == "Conversion note\n" + cheapest_route
+    expect read_file("out/.a.wpd.txt.partial") is none
+  })
+}
