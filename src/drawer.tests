@@ -86,6 +86,17 @@ test "a command isn't a shell line" {
   expect mistake_with(7, each("run sh -c 'a | b'", "run tr '|' x")) == "no mistake"
 }
 
+test "a shell's operator is refused with no spaces around it, too" {
+  expect mistake_with(7, `run tr -d '\r'|uniq`)
+    == "7: `|` needs a shell, and commands are run without one"
+  expect mistake_with(7, "run sed s/a/b/ 2>/dev/null")
+    == "7: `>` needs a shell, and commands are run without one"
+}
+
+test "a quoted operator is an ordinary character, however often it's used" {
+  expect mistake_with(7, `run awk -F ';' '{ n = $1 ; print n }'`) == "no mistake"
+}
+
 test "a damaged drawer is read or refused, without a panic" (line: u8, text: Text, cut: u8) {
   line_number = Int(line) % sample.lines().size + 1
   start = sample.lines()[line_number - 1].first_bytes(Int(cut) % 24)
