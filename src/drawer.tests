@@ -97,6 +97,51 @@ test "a quoted operator is an ordinary character, however often it's used" {
   expect mistake_with(7, `run awk -F ';' '{ n = $1 ; print n }'`) == "no mistake"
 }
 
+table Symbol | text: Str {
+  letter     | "a"
+  space      | " "
+  bar        | "|"
+  ampersand  | "&"
+  semicolon  | ";"
+  less       | "<"
+  greater    | ">"
+}
+
+type Quoting = bare | backslash | single | double | among_spaces
+
+// Some text of a command line, and what it adds to its word.
+fn written(symbol: Symbol, quoting: Quoting) -> (Text, Text) {
+  match quoting {
+    :bare => (symbol.text, symbol.text)
+    :backslash => ("\\{symbol.text}", symbol.text)
+    :single => ("'{symbol.text}'", symbol.text)
+    :double => ("\"{symbol.text}\"", symbol.text)
+    :among_spaces => ("'\" {symbol.text} '", "\" {symbol.text} ")
+  }
+}
+
+test "a command is refused if a shell would see an operator, and else has a shell's words" (
+  pieces: List<(Symbol, Quoting)>,
+) {
+  var line = "x", words: List<Text> = ["x"], has_operator = false
+  for (symbol, quoting) in pieces {
+    (text, meaning) = written(symbol, quoting)
+    line += text
+    match (symbol, quoting) {
+      (:space, :bare) => words.push("")
+      (:bar | :ampersand | :semicolon | :less | :greater, :bare) => has_operator = true
+      else => words[words.size - 1] += meaning
+    }
+  }
+
+  run = Line { number: 1, key: "run", value: line }
+  if has_operator {
+    expect parse_command(run) fails Mistake { .. }
+  } else {
+    expect parse_command(run) == words.filter(word => not word.is_empty())
+  }
+}
+
 test "a damaged drawer is read or refused, without a panic" (line: u8, text: Text, cut: u8) {
   line_number = Int(line) % sample.lines().size + 1
   start = sample.lines()[line_number - 1].first_bytes(Int(cut) % 24)
