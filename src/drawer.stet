@@ -235,9 +235,10 @@ fn Drawer.parse_losses(self, line: Line) -> List<Text> {
 fn parse_command(line: Line) -> List<Text> {
   words = shlex.split(line.value) else fail line.mistake("a quote is left open")
   if words.is_empty() or line.value.has('\0') { fail line.mistake("expected a command") }
-  for word in line.value.words() {
-    if word is "|" | "||" | "&&" | "&" | ";" | "<" | ">" | ">>" and words.has(word) {
-      fail line.mistake("`{word}` needs a shell, and commands are run without one")
+  for at, byte in line.value.bytes {
+    // It's quoted if the text before it leaves a quote or a backslash open.
+    if byte is '|' | '&' | ';' | '<' | '>' and shlex.split(line.value[..at]) is not none {
+      fail line.mistake("`{Char(byte)}` needs a shell, and commands are run without one")
     }
   }
 
