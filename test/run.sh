@@ -129,6 +129,10 @@ chain 'a converter is missing' 'gzip -d' 'cat'
 rm tools/second
 expect_detour "second failed: it couldn't start: no such file"
 
+chain 'a converter is still being installed' 'gzip -d' 'cat'
+cp /bin/cat tools/second
+expect_detour "second failed: it couldn't start" 3>> tools/second
+
 chain 'the second hangs' 'gzip -d' 'sleep 60 & echo $! > pid; wait'
 expect_detour 'second failed: it ran out of time' --timeout 3s
 is_gone tools/pid || die 'a process was left running'
