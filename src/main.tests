@@ -1,6 +1,8 @@
 // These tests run the real main on a simulated machine.
 import exec { Script }
 import sim
+import system { FsError }
+import unix { SystemError }
 import server/scenarios {
   CommandResult, check_all_or_nothing, check_concurrent, read_file, remove_file, run_command,
   start_command, wait, write_file,
@@ -349,6 +351,38 @@ test "a machine that can't start a process is no reason for a lossier route" {
     result = convert("a.wpd")
     expect result.exit_code == 1 and not result.stderr.contains("failed:")
     expect not Exec.calls.has(["wpd2txt"]) and read_file("out/a.wpd.txt") is none
+  })
+}
+
+// What Linux can answer when a program is started, and whether the machine has run short.
+table StartError | number: Int | reason: FsError | is_shortage: Bool {
+  enoent         | 2           | :missing        | false
+  eio            | 5           | :other          | false
+  e2big          | 7           | :too_large      | false
+  eagain         | 11          | :busy           | true
+  enomem         | 12          | :other          | true
+  eacces         | 13          | :denied         | false
+  enotdir        | 20          | :not_folder     | false
+  enfile         | 23          | :too_many       | true
+  emfile         | 24          | :too_many       | true
+  etxtbsy        | 26          | :busy           | false
+  eloop          | 40          | :invalid        | false
+  elibbad        | 80          | :other          | false
+  estale         | 116         | :other          | false
+}
+
+test "a converter that can't start is planned around, unless the machine has run short" {
+  in_office(() => {
+    error = each(StartError.all)
+    Exec.spawn.answer_next(:failed(error.reason))
+    FileInfo.take_cause.answer_next(SystemError { number: error.number })
+    result = convert("a.wpd")
+    if error.is_shortage {
+      expect result.exit_code == 1 and read_file("out/a.wpd.txt") is none
+    } else {
+      expect result.exit_code == 0 and read_file("out/a.wpd.txt") == "claim 1, directly"
+      expect result.stdout.contains("Planned around: wpd2rtf failed: it couldn't start")
+    }
   })
 }
 
