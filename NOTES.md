@@ -31,7 +31,7 @@
 - A converter's time runs only while it's the earliest in its chain that's still running and isn't
   blocked by the next. One that's stopped gets up to 2 s between SIGTERM and SIGKILL, and so do the
   processes that it started.
-- If this program runs out of disk, processes or descriptors, the file fails. That's no reason to
+- If this program runs out of disk, memory, processes or descriptors, the file fails. That's no reason to
   take a lossier route.
 - If the result's name is taken, the file fails, even if an earlier run made that result. So of two
   files with the same name, only the first is delivered to one folder. It fails too if another

@@ -3,7 +3,9 @@
 import children { Children }
 import exec
 import io
+import system
 import tasks
+import unix { FileInfo }
 import ./drawer { Converter, Drawer }
 import ./endings { Ending }
 import ./inspection { Inspector }
@@ -149,10 +151,11 @@ pub fn run(
 
 fn Pipeline.start(edit self, link: Converter, tools: Drawer, input: exec.Stdio, folder: Path) {
   options = exec.Start { input, output: :pipe, error: :pipe, folder, group: :tree(grace) }
+  FileInfo.forget_causes()
   started = exec.start(exec.any_program(link.command[0], link.command[1..]), options)
 
   // A machine that's short of processes or files is no reason to settle for a lossier route.
-  if started is :failed(reason) and reason is :busy | :too_many | :canceled | :other {
+  if started is :failed(reason) and not is_converters_fault(reason) {
     fail io.Error { path: link.command[0], reason }
   }
 
@@ -162,6 +165,18 @@ fn Pipeline.start(edit self, link: Converter, tools: Drawer, input: exec.Stdio, 
 
   format = tools.format(link.to) else panic("the drawer declares each converter's formats")
   @stages.push(Stage { inspector: Inspector(format) })
+}
+
+// Judges the start that has just failed. Two of the reasons could mean either, so the system's own
+// error decides. There's none if the start timed out, or if its outcome is unknown.
+fn is_converters_fault(reason: system.FsError) -> Bool {
+  match reason {
+    :too_many | :canceled => false
+    :busy | :other => {
+      FileInfo.take_cause(reason) is some(cause) and cause.name() is not "EAGAIN" | "ENOMEM"
+    }
+    else => true
+  }
 }
 
 // Whether each stage's inspector has seen just what its process wrote, and a clean exit is real.
