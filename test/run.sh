@@ -155,6 +155,13 @@ chain 'the only route that keeps capitals fails' 'gzip -d' 'cat; exit 1'
 expect_exit 1 claims --keep capitals
 expect_files ''
 
+chain 'the document is edited in place, and its time is put back' \
+  'gzip -d; sleep 0.1; touch -r ../draft time; printf x 1<> ../draft; touch -r time ../draft' 'cat'
+cp claims draft
+expect_exit 1 draft
+expect_text stderr 'changed'
+expect_files ''
+
 for signal in TERM KILL; do
   chain "SIG$signal halfway" 'gzip -d' 'cat; sleep 60 & echo $! > pid; wait'
   "$PROGRAM" --drawer tools/drawer --into out claims > stdout 2> stderr &
