@@ -155,12 +155,22 @@ chain 'the only route that keeps capitals fails' 'gzip -d' 'cat; exit 1'
 expect_exit 1 claims --keep capitals
 expect_files ''
 
-chain 'the document is edited in place, and its time is put back' \
-  'gzip -d; sleep 0.1; touch -r ../draft time; printf x 1<> ../draft; touch -r time ../draft' 'cat'
-cp claims draft
-expect_exit 1 draft
-expect_text stderr 'changed'
-expect_files ''
+# However the document changes, and however the converter ends, nothing is delivered or blamed.
+for edit in 'printf x 1<> draft' 'printf x >> draft' 'cp same-size draft' 'mv same-size draft' \
+  'printf x 1<> draft; cp claims draft'; do
+  for afterward in : 'touch -r time draft'; do
+    for ending in 'exit 0' 'exit 1'; do
+      chain "the document changes: $edit; $afterward; $ending" \
+        "gzip -d; sleep 0.1; cd ..; touch -r draft time; $edit; $afterward; $ending" 'cat'
+      cp claims draft
+      tr 0 1 < claims > same-size
+      expect_exit 1 draft
+      expect_text stderr 'changed'
+      if grep -q failed stderr; then die 'a converter was blamed'; fi
+      expect_files ''
+    done
+  done
+done
 
 for signal in TERM KILL; do
   chain "SIG$signal halfway" 'gzip -d' 'cat; sleep 60 & echo $! > pid; wait'
