@@ -23,7 +23,8 @@
 - The opening with the most exact bytes identifies a file. If two formats tie, or none matches, the
   file needs `--from`. A format with no `begins` line, such as plain text, is never guessed.
 - A file has to be a regular file. One that's already in the target format is checked and copied.
-- A file that changes while it's being converted isn't delivered.
+- A file that changes while it's being converted isn't delivered, even if only its permissions or
+  links changed. An edit within one tick of the disk's clock from the last one can go unseen.
 - A converter that fails on one file is still tried on the next, and one bad file doesn't stop the
   rest.
 - A converter that exits with 0 before it has read all of its input is believed. The ones before it

@@ -1,6 +1,8 @@
 // The document that's to be converted. It's only ever read.
 import cli
+import file_details
 import io
+import system
 import ./formats { Format }
 
 pub data Original {
@@ -8,6 +10,7 @@ pub data Original {
   name: Text,  // As the user gave it.
   format: Text,
   stat: io.Stat,
+  changed: system.FileTime,  // Its ctime, which no program can put back.
 }
 
 pub fn Original.base_name(self) -> Str {
@@ -18,7 +21,9 @@ pub fn Original.base_name(self) -> Str {
 // If the file was edited or replaced, as by a scanner that was still writing it, then neither a
 // converter's success nor its failure means anything.
 pub fn Original.check_unchanged(self) {
-  if io.stat(@path) != @stat { fail io.error(@path, :changed) }
+  if io.stat(@path) != @stat or file_details.metadata(@path, follow: true)?.changed != @changed {
+    fail io.error(@path, :changed)
+  }
 }
 
 pub type Unidentified = unknown | ambiguous(List<Text>)
@@ -32,8 +37,9 @@ pub fn examine(file: cli.File, known_formats: [Format], stated_format: Text?) ->
   if stat.kind is :folder { fail opened.error(:is_folder) }
   if stat.kind is not :file { fail opened.error(:not_file) }
 
+  changed = file_details.metadata_of(opened).changed
   format = stated_format else identify(opened, known_formats)
-  Original { path: file.path(), name: file.text(), format, stat }
+  Original { path: file.path(), name: file.text(), format, stat, changed }
 }
 
 fn identify(file: io.File, known_formats: [Format]) -> Text {
