@@ -7,6 +7,17 @@
 - **Is a converter that failed worth another try behind a different one?** Here it isn't: it's left
   out of every later route for that file. If the real culprit was an earlier converter, whose bad
   output passed its check, the user has to leave that one out with `--without`.
+- **Has a converter failed if it exits with 0 before it has read all of its input?** Here it's
+  believed, since some formats have padding after their end. So one that quietly stops after a page
+  gives a short result, and the note doesn't say so. The ones before it still have to finish well.
+- **May a converter finish its work in the background?** Here what it started gets 2 s after it
+  exits, so that `convert > >(filter)` works. How that work ends isn't seen, so if it crashes in
+  those 2 s, a short result is delivered. With no such time, those scripts would fail at random.
+- **Should a converter's output have a size limit?** Here it has none. A last converter that writes
+  without end can fill the output folder's disk before its time is up. The space is then freed, but
+  the file fails and no other route is tried.
+- **Should a result be as private as its document?** Here it gets the permissions of any new file,
+  so the text of a document that only its owner can read may be readable by others.
 
 ## Rules that must always hold
 1. My document never goes through a converter that's declared to lose something that I require.
@@ -27,8 +38,6 @@
   links changed. An edit within one tick of the disk's clock from the last one can go unseen.
 - A converter that fails on one file is still tried on the next, and one bad file doesn't stop the
   rest.
-- A converter that exits with 0 before it has read all of its input is believed. The ones before it
-  still have to finish well.
 - A converter's time runs only while it's the earliest in its chain that's still running and isn't
   blocked by the next. One that's stopped gets up to 2 s between SIGTERM and SIGKILL, and so do the
   processes that it started.
@@ -37,6 +46,7 @@
 - If the result's name is taken, the file fails, even if an earlier run made that result. So of two
   files with the same name, only the first is delivered to one folder. It fails too if another
   program takes the result's name or the note's during the run.
-- An interrupted run, or a failing disk, can leave a hidden `.NAME.partial`, and beside it a note with
-  no result. These are the only files that a later run replaces. Any other note is kept, and the
-  file fails, so to convert a file again, remove both its result and its note.
+- A result's name has to be 9 bytes shorter than the disk allows, to leave room for its draft's.
+- An interrupted run, or a failing disk, can leave a hidden `.NAME.partial`, and beside it a note
+  with no result. These are the only files that a later run replaces, whoever last wrote them. Any
+  other note is kept, and the file fails, so to convert a file again, remove its result and its note.
