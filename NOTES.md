@@ -41,12 +41,13 @@
 - A converter's time runs only while it's the earliest in its chain that's still running and isn't
   blocked by the next. One that's stopped gets up to 2 s between SIGTERM and SIGKILL, and so do the
   processes that it started.
-- If this program runs out of disk, memory, processes or descriptors, the file fails. That's no reason to
-  take a lossier route.
+- If this program runs out of disk, memory, processes or descriptors, the file fails. That's no
+  reason to take a lossier route.
 - If the result's name is taken, the file fails, even if an earlier run made that result. So of two
   files with the same name, only the first is delivered to one folder. It fails too if another
   program takes the result's name or the note's during the run.
 - A result's name has to be 9 bytes shorter than the disk allows, to leave room for its draft's.
 - An interrupted run, or a failing disk, can leave a hidden `.NAME.partial`, and beside it a note
   with no result. These are the only files that a later run replaces, whoever last wrote them. Any
-  other note is kept, and the file fails, so to convert a file again, remove its result and its note.
+  other note is kept, and the file fails, so to convert a file again, remove its result and its
+  note.
