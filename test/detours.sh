@@ -1,0 +1,126 @@
+#!/bin/sh
+# Checks which routes the built program, $PROGRAM, tries after real converters fail, and all that it
+# prints. It starts in an empty folder.
+set -eu
+
+die() { echo "$case: $*"; cat stdout stderr; exit 1; }
+
+# Begins a case, with a drawer that has no converters yet.
+begin() {
+  case=$1
+  rm -rf out
+  printf 'WP\nA widget.</html>\n' > doc
+  cat > drawer <<'END'
+feature pages
+format wp
+  begins "WP"
+format html
+  begins "<html>"
+format clean
+  is text
+format txt
+  is text
+END
+}
+
+converter() { printf 'converter %s\nfrom %s\nto %s\ncost %s\nloses %s\nrun %s\n' "$@" >> drawer; }
+
+# Runs the program, and checks its exit code, and that it prints just what's on standard input.
+expect_run() {
+  expected_code=$1
+  shift
+  code=0
+  "$PROGRAM" --drawer drawer --into out "$@" < /dev/null > stdout 2> stderr || code=$?
+  [ "$code" = "$expected_code" ] || die "expected exit code $expected_code, but got $code"
+  diff - stdout || die 'standard output is wrong'
+}
+
+expect_stderr() { diff - stderr || die 'standard error is wrong'; }
+
+cut_short="sed 's/^WP/<html>/;2,\$d'"
+whole="sed 's/^WP/<html>/'"
+strip_if_whole="sh -c 'grep \"</html>\" | sed \"s/<[^>]*>//g\" | grep .'"
+
+begin 'a converter gets another try after a different one'
+converter sloppy wp html 1 nothing "$cut_short"
+converter careful wp html 2 nothing "$whole"
+converter strip html txt 1 nothing "$strip_if_whole"
+expect_run 0 doc <<'END'
+File: doc
+Route: wp to txt, at a cost of 3
+  1. careful (wp to html) loses nothing
+  2. strip (html to txt) loses nothing
+Lost: nothing
+Planned around: strip failed after sloppy: it exited with code 1
+Delivered: out/doc.txt
+
+END
+expect_stderr <<'END'
+readable: doc: strip failed after sloppy: it exited with code 1
+END
+[ "$(cat out/doc.txt)" = 'A widget.' ] || die 'the result is wrong'
+
+begin 'the cause is two converters back'
+converter sloppy wp html 1 nothing "$cut_short"
+converter careful wp html 2 nothing "$whole"
+converter tidy html clean 1 nothing cat
+converter strip clean txt 1 nothing "$strip_if_whole"
+converter plain wp txt 9 pages 'tail -n +2'
+expect_run 0 doc <<'END'
+File: doc
+Route: wp to txt, at a cost of 4
+  1. careful (wp to html) loses nothing
+  2. tidy (html to clean) loses nothing
+  3. strip (clean to txt) loses nothing
+Lost: nothing
+Planned around: strip failed after sloppy, tidy: it exited with code 1
+Delivered: out/doc.txt
+
+END
+
+begin 'a converter is left out once it has failed three times'
+converter one wp html 1 nothing "$cut_short"
+converter two wp html 2 nothing "$cut_short"
+converter three wp html 3 nothing "$cut_short"
+converter careful wp html 4 nothing "$whole"
+converter strip html txt 1 nothing "$strip_if_whole"
+converter plain wp txt 9 pages 'tail -n +2'
+expect_run 0 doc <<'END'
+File: doc
+Route: wp to txt, at a cost of 9
+  1. plain (wp to txt) loses pages
+Lost: pages
+Planned around: strip failed after one: it exited with code 1
+Planned around: strip failed after two: it exited with code 1
+Planned around: strip failed after three: it exited with code 1
+Delivered: out/doc.txt
+
+END
+
+begin "a converter that can't start or runs out of time is left out at once"
+converter sloppy wp html 1 nothing "$cut_short"
+converter careful wp html 2 nothing "$whole"
+converter gone html txt 1 nothing ./absent
+converter stuck html txt 3 nothing 'sleep 30'
+converter plain wp txt 9 pages 'tail -n +2'
+expect_run 0 --timeout 1s doc <<'END'
+File: doc
+Route: wp to txt, at a cost of 9
+  1. plain (wp to txt) loses pages
+Lost: pages
+Planned around: gone failed after sloppy: it couldn't start: no such file or folder
+Planned around: stuck failed after sloppy: it ran out of time
+Delivered: out/doc.txt
+
+END
+
+begin "another try doesn't lose what's required, or pass through a format twice"
+converter sloppy wp html 1 nothing "$cut_short"
+converter lossy wp html 2 pages "$whole"
+converter repair html html 0 nothing "sed '\$s,\$,x</html>,'"
+converter strip html txt 1 nothing "$strip_if_whole"
+expect_run 1 --keep pages doc < /dev/null
+expect_stderr <<'END'
+readable: doc: strip failed after sloppy: it exited with code 1
+readable: doc: no route from wp to txt without strip keeps all that you require (the cheapest would lose pages)
+END
