@@ -17,19 +17,26 @@ pub type Product {
   claim @stage_endings.size == @route.size
   claim every ending in @stage_endings { endings.went_well(ending) }
 
-pub data Breakdown { converter: Text, fault: Text, last_words: Text }
+pub data Breakdown {
+  earlier: Route,  // The converters that came before it.
+  converter: Converter,
+  fault: Text,
+  last_words: Text,
+}
 
 pub type Outcome = finished(Product) | broke_down(Breakdown)
 
 // The file needs no converter, but isn't what its format says.
 pub data BadOriginal { flaw: Flaw }
 
-spec fn is_first_to_fail(converter: Text, route: [Converter], reports: [StageReport]) -> Bool {
-  reports.size == route.size and any stage in 0..route.size {
-    route[stage].name == converter
-      and not endings.went_well(reports[stage].ending)
-      and every earlier in 0..stage { endings.went_well(reports[earlier].ending) }
-  }
+spec fn is_first_to_fail(breakdown: Breakdown, route: [Converter], reports: [StageReport]) -> Bool {
+  stage = breakdown.earlier.size
+  stage < route.size
+    and reports.size == route.size
+    and breakdown.earlier == route[..stage]
+    and breakdown.converter == route[stage]
+    and not endings.went_well(reports[stage].ending)
+    and every earlier in 0..stage { endings.went_well(reports[earlier].ending) }
 }
 
 // The output goes to a file in `scratch` that has no name, so that nothing of a failed chain is
@@ -57,7 +64,7 @@ pub fn run(
   // The converter that's named is the first that didn't go well.
   claim if succeeds and result is :broke_down(breakdown) {
     any pipeline.run(chain) returned reports {
-      chain == route and is_first_to_fail(breakdown.converter, route, reports)
+      chain == route and is_first_to_fail(breakdown, route, reports)
     }
   }
 
@@ -77,7 +84,8 @@ pub fn run(
   blame =
     endings.blame(stage_endings) else return :finished(Product { output, route, stage_endings })
   :broke_down(Breakdown {
-    converter: route[blame.stage].name,
+    earlier: route[..blame.stage],
+    converter: route[blame.stage],
     fault: blame.fault,
     last_words: reports[blame.stage].last_words,
   })

@@ -25,7 +25,8 @@ fn try_route() -> u8 {
     document = original.examine(options.file, tools.formats, "txt")
     match run(route, document, tools, ".", Conditions { folder: ".", time_limit: 1m }) {
       :finished(product) => Console.print(product.output.read_all().utf8_lossy())
-      :broke_down(found) => Console.print("{found.converter}: {found.fault}: {found.last_words}")
+      :broke_down(found) =>
+        Console.print("{found.converter.name}: {found.fault}: {found.last_words}")
     }
   } catch e {
     match e {

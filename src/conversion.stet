@@ -13,7 +13,7 @@ pub data NoRoute { request: Request }
 
 // Whether this converter has been blamed for the breakdown of an attempt so far.
 spec fn has_failed(name: Text) -> Bool {
-  any attempt.run returned :broke_down(breakdown) { breakdown.converter == name }
+  any attempt.run returned :broke_down(breakdown) { breakdown.converter.name == name }
 }
 
 // Whether the request allows this route, and none of its converters has failed so far.
@@ -90,7 +90,7 @@ pub fn convert(
       }
       :broke_down(breakdown) => {
         on_breakdown(breakdown)
-        remaining.without.push(breakdown.converter)
+        remaining.without.push(breakdown.converter.name)
         breakdowns.push(breakdown)
       }
     }

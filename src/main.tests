@@ -318,7 +318,7 @@ test "a converter that fails is planned around, and the note has the new route's
       steps: [:stdout("cla"), :stderr("bad \u{1b}table\n")],
     })
 
-    failure = "unrtf failed: it exited with code 1, and said: bad \u{fffd}table"
+    failure = "unrtf failed after wpd2rtf: it exited with code 1, and said: bad \u{fffd}table"
     note = direct_route + "Planned around: {failure}\n"
     expect convert("a.wpd") == CommandResult {
       stdout: note + "Delivered: out/a.wpd.txt\n\n",

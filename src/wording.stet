@@ -40,7 +40,9 @@ pub fn note(file_name: Str, request: Request, route: [Converter], breakdowns: [B
 }
 
 pub fn describe(breakdown: Breakdown) -> Text {
-  text = "{breakdown.converter} failed: {breakdown.fault}"
+  earlier = breakdown.earlier.map(link => link.name)
+  after = if earlier.is_empty() { "" } else { " after {earlier.join(", ")}" }
+  text = "{breakdown.converter.name} failed{after}: {breakdown.fault}"
   if breakdown.last_words.is_empty() { return text }
 
   "{text}, and said: {printf.replace_control_chars(breakdown.last_words)}"

@@ -111,7 +111,7 @@ expect_detour 'first failed: it was killed by signal 9'
 [ ! -e tools/saw-the-end ] || die 'the second converter took half its input for the whole'
 
 chain 'the second gives up without reading' 'exec gzip -d' 'exit 1'
-expect_detour 'second failed: it exited with code 1'
+expect_detour 'second failed after first: it exited with code 1'
 
 chain 'the second gives up first, but the first is the cause' 'echo DOC; sleep 1; exit 2' 'exit 1'
 expect_detour 'first failed: it exited with code 2'
@@ -120,25 +120,25 @@ chain 'the wrong format in the middle' 'echo usage: first FILE' 'cat'
 expect_detour 'first failed: its output has the wrong opening bytes'
 
 chain 'bad text at the very end' 'gzip -d' "cat; printf '\\247'"
-expect_detour "second failed: its output isn't UTF-8 text"
+expect_detour "second failed after first: its output isn't UTF-8 text"
 
 chain 'only page breaks' 'gzip -d' "cat > /dev/null; printf '\\f\\f'"
-expect_detour 'second failed: its output is blank'
+expect_detour 'second failed after first: its output is blank'
 
 chain 'a converter is missing' 'gzip -d' 'cat'
 rm tools/second
-expect_detour "second failed: it couldn't start: no such file"
+expect_detour "second failed after first: it couldn't start: no such file"
 
 chain 'a converter is still being installed' 'gzip -d' 'cat'
 cp /bin/cat tools/second
-expect_detour "second failed: it couldn't start" 3>> tools/second
+expect_detour "second failed after first: it couldn't start" 3>> tools/second
 
 chain 'the second hangs' 'gzip -d' 'sleep 60 & echo $! > pid; wait'
-expect_detour 'second failed: it ran out of time' --timeout 3s
+expect_detour 'second failed after first: it ran out of time' --timeout 3s
 is_gone tools/pid || die 'a process was left running'
 
 chain 'the second hangs, and ignores SIGTERM' 'gzip -d' 'trap "" TERM; echo $$ > pid; sleep 600'
-expect_detour 'second failed: it ran out of time' --timeout 3s
+expect_detour 'second failed after first: it ran out of time' --timeout 3s
 is_gone tools/pid || die 'a process was left running'
 
 chain 'the first writes junk for ever, and ignores SIGTERM' 'trap "" TERM; exec yes junk' 'cat'
@@ -148,7 +148,7 @@ chain 'the first never stops writing' 'exec yes DOC' 'cat > /dev/null'
 expect_detour 'first failed: it ran out of time' --timeout 3s
 
 chain 'work is left running' 'gzip -d' 'cat; sleep 60 & echo $! > pid'
-expect_detour 'second failed: it exited with part of its work still running'
+expect_detour 'second failed after first: it exited with part of its work still running'
 is_gone tools/pid || die 'a process was left running'
 
 chain 'the only route that keeps capitals fails' 'gzip -d' 'cat; exit 1'
