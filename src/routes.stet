@@ -1,4 +1,6 @@
 // Finds the cheapest chain of converters from one format to another.
+part proofs/routes
+
 import ./drawer { Converter }
 
 // The converters in the order that they run. It's empty if the file needs no converting.
@@ -7,12 +9,13 @@ pub type Route = List<Converter>
 pub data Request {
   from: Text,
   to: Text,
-  keep: List<Text> = [],     // The features that the user requires.
-  without: List<Text> = [],  // The converters that have failed, or that the user has ruled out.
+  keep: List<Text> = [],        // The features that the user requires.
+  without: List<Text> = [],     // The converters that are left out of every route.
+  dead_ends: List<Route> = [],  // No route may begin with one of these.
 }
 
 // Whether `route` is a chain of these converters that leads from the request's format to `end`,
-// loses nothing that's required, and has no converter that's ruled out.
+// passes through no format twice, loses nothing that's required, and isn't ruled out.
 pub spec fn leads_to(
   end: Text,
   route: [Converter],
@@ -26,33 +29,19 @@ pub spec fn leads_to(
   }
 
   last = route.last() else return end == request.from
+  earlier = route[..route.size - 1]
   last.to == end
     and converters.has(last)
-    and not request.without.has(last.name)
-    and every feature in request.keep { not last.loses.has(feature) }
-    and leads_to(last.from, route[..route.size - 1], converters, request)
+    and may_follow(last, earlier, request)
+    and leads_to(last.from, earlier, converters, request)
 }
 
-// Ruling out more converters takes away the routes that have one of them, and no others.
-pub proof fn ruling_out(
-  end: Text,
-  route: [Converter],
-  converters: [Converter],
-  request: Request,
-  stricter: Request,
-) {
-  require stricter.from == request.from and stricter.keep == request.keep
-  require every name in request.without { stricter.without.has(name) }
-  claim leads_to(end, route, converters, stricter)
-    == (leads_to(end, route, converters, request)
-      and every link in route { not stricter.without.has(link.name) })
-  claim if leads_to(end, route, converters, request) {
-    every link in route { not request.without.has(link.name) }
-  }
-
-  if route.last() is some(last) {
-    ruling_out(last.from, route[..route.size - 1], converters, request, stricter)
-  }
+spec fn may_follow(link: Converter, earlier: [Converter], request: Request) -> Bool {
+  not request.without.has(link.name)
+    and every feature in request.keep { not link.loses.has(feature) }
+    and link.to != request.from
+    and every other in earlier { other.to != link.to }
+    and every dead_end in request.dead_ends { dead_end != earlier + [link] }
 }
 
 pub spec fn declared_cost(route: [Converter]) -> Int { route.sum(link => Int(link.cost)) }
@@ -94,7 +83,16 @@ fn Rank.after(self, link: Converter) -> Rank {
   Rank { cost: @cost + link.cost, loss_count: @loss_count + link.loses.size, length: @length + 1 }
 }
 
-type Candidate { route: Route = [], rank: Rank = Rank {} }
+type Candidate {
+  route: Route = [],
+  rank: Rank = Rank {},
+  stem: Route = [],  // As much of its beginning as it shares with a dead end.
+  round: Int = 0,    // The round of the search that found it.
+}
+
+// The best known routes to each format, in the order that they were found. A dearer route may be
+// able to go on where a cheaper one can't, so each stem has a best of its own.
+type Best = Map<Text, List<Candidate>>
 
 // Returns the cheapest route that the request allows, or none if there isn't one.
 pub fn cheapest(converters: [Converter], request: Request) -> Route? {
@@ -111,75 +109,122 @@ pub fn cheapest(converters: [Converter], request: Request) -> Route? {
     }
   }
 
-  // Bellman-Ford: extend the best known route to each format, until nothing improves.
-  var best = Map<Text, Candidate>()
-  best[request.from] = Candidate {}
-  while improve(edit best, converters, request) {}
+  // Bellman-Ford: extend the best known routes to each format, until nothing improves.
+  var best: Best = Map(), round = 1
+  best[request.from] = [Candidate {}]
+  while improve(edit best, converters, request, round) { round += 1 }
 
   prove every other: [Converter] {
     if leads_to(request.to, other, converters, request) {
-      best.get(request.to) is some(known) and known.rank.cost <= declared_cost(other)
+      covers(best, request.to, stem_of(other, request), declared_cost(other))
     }
   } by {
     no_route_is_cheaper(request.to, other, best, converters, request)
   }
 
-  best.get(request.to)?.route
+  routes_to(best, request.to).min_by(known => known.rank)?.route
 }
 
-// Tries each converter on the end of the best route to its input. Returns whether any did better.
-fn improve(edit best: Map<Text, Candidate>, converters: [Converter], request: Request) -> Bool {
-  proved require is_sound(best, converters, request)
-  claim is_sound(best, converters, request)
-  claim result or every link in converters { is_no_shortcut(link, best, request) }
+fn routes_to(best: Best, format: Text) -> [Candidate] { best.get(format) else [] }
+
+// Tries each converter on the end of the best routes to its input. Returns whether any did better.
+fn improve(edit best: Best, converters: [Converter], request: Request, round: Int) -> Bool {
+  proved require round > 0 and is_sound(best, converters, request) and predates(best, round)
+  proved require are_tried(converters, round - 1, best, request)
+  claim is_sound(best, converters, request) and predates(best, round + 1)
+  claim are_tried(converters, round, best, request) and (result or predates(best, round))
 
   var has_improved = false
-  for link in converters {
-    invariant is_sound(best, converters, request)
+  for index, link in converters {
+    invariant is_sound(best, converters, request) and predates(best, round + 1)
+    invariant has_improved or predates(best, round)
+    invariant are_tried(converters, round - 1, best, request)
+    invariant are_tried(converters[..index], round, best, request)
 
-    start = best.get(link.from) else continue
-    rank = start.rank.after(link)
-    if best.get(link.to) is some(known) and known.rank <= rank { continue }
-    if not request.allows(link) { continue }
+    spec before = best
+    shortcuts = find_shortcuts(best, link, request, round)
+    if shortcuts.is_empty() { continue }
 
-    best[link.to] = Candidate { route: start.route + [link], rank }
+    prove every found in shortcuts { is_real(found, link.to, converters, request) }
+    adopt(edit best, link.to, shortcuts)
+    proof stays_sound(best, before, link.to, shortcuts, converters, request)
+    proof stay_tried(converters, round - 1, best, before, link.to, shortcuts, request)
+    proof stay_tried(converters[..index], round, best, before, link.to, shortcuts, request)
+    proof is_now_tried(link, round, best, before, shortcuts, request)
     has_improved = true
   }
 
   has_improved
 }
 
-// Each candidate is a real route with its true cost, and it's free to stay at the start.
-spec fn is_sound(best: Map<Text, Candidate>, converters: [Converter], request: Request) -> Bool {
-  best.get(request.from) is some(start) and start.rank.cost <= 0 and every end, known in best {
-    leads_to(end, known.route, converters, request)
-      and known.rank.cost == declared_cost(known.route)
+fn find_shortcuts(best: Best, link: Converter, request: Request, round: Int) -> List<Candidate> {
+  proved require round > 0 and are_tried([link], round - 1, best, request)
+  proved require every start in routes_to(best, link.from) {
+    is_accurate(start, request)
+      and is_backed(start, best)
+      and ends_in(start.route, link.from, request)
   }
+
+  claim every found in result {
+    found.round == round
+      and is_backed(found, best)
+      and any start in routes_to(best, link.from) { is_extension(found, start, link, request) }
+  }
+
+  claim every start in routes_to(best, link.from) {
+    is_no_shortcut(link, start, best, request)
+      or any found in result { is_extension(found, start, link, request) }
+  }
+
+  routes_to(best, link.from).filter_map(start => {
+    if start.round < round - 1 { return none }  // Every converter has been tried on it already.
+    start.shortcut(link, best, request, round)
+  })
 }
 
-spec fn is_no_shortcut(link: Converter, best: Map<Text, Candidate>, request: Request) -> Bool {
-  if request.allows(link) and best.get(link.from) is some(start) {
-    best.get(link.to) is some(known) and known.rank.cost <= start.rank.cost + link.cost
-  } else {
-    true
-  }
-}
-
-// If no single converter is a shortcut, then no chain of them is.
-proof fn no_route_is_cheaper(
-  end: Text,
-  route: [Converter],
-  best: Map<Text, Candidate>,
-  converters: [Converter],
+// Returns this route with `link` on its end, unless that's ruled out or a known one is as good.
+fn Candidate.shortcut(
+  self,
+  link: Converter,
+  best: Best,
   request: Request,
-) {
-  require is_sound(best, converters, request)
-  require every link in converters { is_no_shortcut(link, best, request) }
-  claim if leads_to(end, route, converters, request) {
-    best.get(end) is some(known) and known.rank.cost <= declared_cost(route)
+  round: Int,
+) -> Candidate? {
+  proved require is_accurate(self, request) and ends_in(@route, link.from, request)
+  proved require is_backed(self, best) and routes_to(best, link.from).has(self)
+  claim result is not none or is_no_shortcut(link, self, best, request)
+  claim if result is some(found) {
+    found.round == round and is_extension(found, self, link, request) and is_backed(found, best)
   }
 
-  if route.last() is some(last) {
-    no_route_is_cheaper(last.from, route[..route.size - 1], best, converters, request)
+  is_loop = link.to == request.from or @route.any(earlier => earlier.to == link.to)
+  if is_loop or not request.allows(link) { return none }
+
+  size = @route.size
+  is_stem = request.dead_ends.any(dead_end => {
+    size < dead_end.size and dead_end[size] == link and dead_end[..size] == @route
+  })
+
+  stem = if is_stem { @route + [link] } else { @stem }
+  prove stem == stem_of(@route + [link], request)
+  if is_stem and request.dead_ends.has(stem) { return none }
+
+  rank = @rank.after(link)
+  is_beaten = routes_to(best, link.to).any(known => known.rank <= rank and known.stem == stem)
+  if is_beaten { none } else { Candidate { route: @route + [link], rank, stem, round } }
+}
+
+// Adds these routes to `end`, in place of the ones that they beat.
+fn adopt(edit best: Best, end: Text, shortcuts: [Candidate]) {
+  claim covers_all(best, old best) and has_only(best, old best, end, shortcuts)
+  claim every found in shortcuts { covers(best, end, found.stem, found.rank.cost) }
+
+  for index, found in shortcuts {
+    invariant covers_all(best, old best) and has_only(best, old best, end, shortcuts)
+    invariant every added in shortcuts[..index] { covers(best, end, added.stem, added.rank.cost) }
+
+    edit rivals = best.get_or_insert(end, [])
+    rivals.retain(known => known.rank < found.rank or known.stem != found.stem)
+    rivals.push(found)
   }
 }

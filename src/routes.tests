@@ -30,6 +30,32 @@ test "a converter that's ruled out is planned around" {
   expect names(office(), Request { ..to_text, without: ["wpd2rtf"] }) == "direct"
 }
 
+test "a dead end rules out only the routes that begin with it" {
+  sloppy = link("sloppy", "wpd", "rtf", 1)
+  unrtf = link("unrtf", "rtf", "txt", 1)
+  converters = [sloppy, unrtf, link("careful", "wpd", "rtf", 3), link("other", "rtf", "txt", 9)]
+  expect names(converters, Request { ..to_text, dead_ends: [[sloppy, unrtf]] }) == "careful unrtf"
+  expect names(converters[..2] + [converters[3]], Request {
+    ..to_text,
+    dead_ends: [[sloppy, unrtf]],
+  }) == "sloppy other"
+}
+
+test "a dead end isn't got around by passing through a format twice" {
+  failed: Route = [link("sloppy", "wpd", "rtf", 1), link("unrtf", "rtf", "txt", 1)]
+  loops = [
+    link("again", "rtf", "rtf", 0),
+    link("out", "rtf", "odt", 0),
+    link("back", "odt", "rtf", 0),
+    link("undo", "rtf", "wpd", 0),
+  ]
+  request = Request { ..to_text, dead_ends: [failed] }
+  expect names(failed + loops, request) == "no route"
+
+  // The cheapest way to odt can't go back to rtf, but a dearer one can.
+  expect names(failed + loops + [link("dear", "wpd", "odt", 9)], request) == "dear back unrtf"
+}
+
 test "a file that's already in the format needs no converter" {
   expect cheapest(each(office(), List<Converter>()), Request { from: "rtf", to: "rtf" }) == []
 }
@@ -71,16 +97,37 @@ fn best_by_trying_all(edges: [Edge], at: Int, visited: List<Int>) -> (Int, Int, 
     .min()
 }
 
-test "agrees with trying every route" (edges: Edges, keeps_pages: Bool) {
+fn converters_for(edges: [Edge]) -> List<Converter> {
   var converters = List<Converter>()
   for index, edge in edges {
     loses: List<Text> = if edge.loses_pages { ["pages"] } else { [] }
     converters.push(link("c{index}", "{edge.from}", "{edge.to}", edge.price, loses))
   }
 
+  converters
+}
+
+test "agrees with trying every route" (edges: Edges, keeps_pages: Bool) {
+  converters = converters_for(edges)
   request = Request { from: "0", to: "4", keep: if keeps_pages { ["pages"] } else { [] } }
   usable = edges.filter(edge => not (keeps_pages and edge.loses_pages))
   found = cheapest(converters, request)
     .map(route => (cost(route), Int(route.sum(step => step.loses.size)), Int(route.size)))
   expect found == best_by_trying_all(usable, 0, [0])
+}
+
+type Pick = Int where 0 <= it < 16
+
+// The costs are all 0 or 1, so that many routes tie in every way.
+test "dead ends don't change which route wins a tie" (edges: [Edge; 16], picks: [Pick; 5]) {
+  converters = converters_for(edges.map(edge => Edge { ..edge, price: edge.price % 2 }))
+  broken = picks.map(pick => "c{pick}")
+  var request = Request { from: "0", to: "4" }
+  expected = names(converters, Request { ..request, without: broken })
+  while cheapest(converters, request) is some(route)
+      and route.find_where(step => broken.has(step.name)) is some(stage) {
+    request.dead_ends.push(route[..stage + 1])
+  }
+
+  expect names(converters, request) == expected
 }
