@@ -4,9 +4,6 @@
 - **What is a route's "declared cost"?** Here each converter declares a whole number, and a route
   costs their sum. So "least lossy" is only as true as those numbers. What a converter loses
   counts only through `--keep`, and to break a tie.
-- **Is a converter that failed worth another try behind a different one?** Here it isn't: it's left
-  out of every later route for that file. If the real culprit was an earlier converter, whose bad
-  output passed its check, the user has to leave that one out with `--without`.
 - **Has a converter failed if it exits with 0 before it has read all of its input?** Here it's
   believed, since some formats have padding after their end. So one that quietly stops after a page
   gives a short result, and the note doesn't say so. The ones before it still have to finish well.
@@ -21,16 +18,18 @@
 
 ## Rules that must always hold
 1. My document never goes through a converter that's declared to lose something that I require.
-2. Of the routes that are left, the cheapest is tried first, and I'm only told that there's no
-   route when there's none.
+2. The cheapest route is tried first. One that I allow is only passed over for a dearer one, or for
+   "no route", if a failure on this file has ruled it out, as README.md describes.
 3. I never get output from a chain in which any stage failed.
-4. When a converter fails, that one is planned around, and not the ones that it dragged down.
+4. The first converter in a chain to fail is the one that's named, and not those it dragged down.
 5. Every result comes with a note that lists everything that its route is declared to lose.
 6. None of my files is overwritten, and a result is whole or absent.
 
 ## Other rules
 - At equal cost, the route with fewer declared losses wins, and then the shorter one. A feature that
   two of its converters lose counts twice.
+- The message that there's no route names the converters that I left out, and then each one that
+  failed, once, in the order that they first failed.
 - The opening with the most exact bytes identifies a file. If two formats tie, or none matches, the
   file needs `--from`. A format with no `begins` line, such as plain text, is never guessed.
 - A file has to be a regular file. One that's already in the target format is checked and copied.

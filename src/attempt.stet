@@ -1,8 +1,9 @@
 // Tries one route. This is the only module that can make a Product, and only those are delivered.
+import exec
 import file_changes
 import io
 import ./drawer { Converter, Drawer }
-import ./endings { Ending }
+import ./endings { Blame, Ending }
 import ./inspection { Flaw, Inspector }
 import ./original { Original }
 import ./pipeline { Conditions, StageReport }
@@ -20,6 +21,7 @@ pub type Product {
 pub data Breakdown {
   earlier: Route,  // The converters that came before it.
   converter: Converter,
+  status: exec.ExitStatus,
   fault: Text,
   last_words: Text,
 }
@@ -35,6 +37,7 @@ spec fn is_first_to_fail(breakdown: Breakdown, route: [Converter], reports: [Sta
     and reports.size == route.size
     and breakdown.earlier == route[..stage]
     and breakdown.converter == route[stage]
+    and breakdown.status == reports[stage].ending.status
     and not endings.went_well(reports[stage].ending)
     and every earlier in 0..stage { endings.went_well(reports[earlier].ending) }
 }
@@ -68,6 +71,15 @@ pub fn run(
     }
   }
 
+  // A breakdown is made just once, and only to be returned.
+  claim if succeeds {
+    match result {
+      :broke_down(breakdown) =>
+        breakdown_of.calls.size == 1 and breakdown_of.calls[0].result == breakdown
+      :finished(_) => breakdown_of never called
+    }
+  }
+
   // There's no verdict until the document is known not to have changed meanwhile.
   claim if succeeds {
     after pipeline.run returned _ { Original.check_unchanged returned _ }
@@ -83,12 +95,17 @@ pub fn run(
   stage_endings = reports.map(report => report.ending)
   blame =
     endings.blame(stage_endings) else return :finished(Product { output, route, stage_endings })
-  :broke_down(Breakdown {
+  :broke_down(breakdown_of(route, reports, blame))
+}
+
+fn breakdown_of(route: [Converter], reports: [StageReport], blame: Blame) -> Breakdown {
+  Breakdown {
     earlier: route[..blame.stage],
     converter: route[blame.stage],
+    status: reports[blame.stage].ending.status,
     fault: blame.fault,
     last_words: reports[blame.stage].last_words,
-  })
+  }
 }
 
 fn copy_checked(document: Original, tools: Drawer, output: io.File) {

@@ -5,21 +5,65 @@ import ./delivery
 import ./drawer { Converter, Drawer }
 import ./original { Original }
 import ./pipeline { Conditions }
-import ./routes { Request }
+import ./routes { Request, Route }
 import ./wording
 
-// The request leaves out the converters that failed, too.
+// The request has what the failures ruled out, too.
 pub data NoRoute { request: Request }
 
-// Whether this converter has been blamed for the breakdown of an attempt so far.
-spec fn has_failed(name: Text) -> Bool {
-  any attempt.run returned :broke_down(breakdown) { breakdown.converter.name == name }
+const max_failures = 3  // Of one converter, on one file.
+
+// How often this converter has been blamed so far. A claim can't count the outcomes of attempts,
+// which may hold a file, so this counts the breakdowns that were made for them.
+spec fn failures_of(name: Text) -> Int {
+  attempt.breakdown_of.calls.count(
+    call => call.result is some(made) and made.converter.name == name
+  )
 }
 
-// Whether the request allows this route, and none of its converters has failed so far.
+// Whether it has failed three times so far, or couldn't start, or ran out of time.
+spec fn is_given_up(name: Text) -> Bool {
+  failures_of(name) >= 3 or any attempt.run returned :broke_down(breakdown) {
+    breakdown.converter.name == name and breakdown.status is :not_runnable | :failed(_) | :timed_out
+  }
+}
+
+// Whether an attempt so far began with just these converters, and broke down at the last of them.
+spec fn has_failed(chain: [Converter]) -> Bool {
+  any attempt.run returned :broke_down(breakdown) {
+    breakdown.earlier + [breakdown.converter] == chain
+  }
+}
+
+// Whether the request allows this route, and no failure so far has ruled it out.
 spec fn is_left(route: [Converter], converters: [Converter], request: Request) -> Bool {
   routes.leads_to(request.to, route, converters, request)
-    and every link in route { not has_failed(link.name) }
+    and every link in route { not is_given_up(link.name) }
+    and every size in 1..=route.size { not has_failed(route[..size]) }
+}
+
+// The cause may be an earlier converter's output that passed its check, so the one that failed
+// usually gets another try behind others.
+fn rule_out(edit request: Request, breakdown: Breakdown) {
+  claim request.from == old request.from
+    and request.to == old request.to
+    and request.keep == old request.keep
+  claim request.dead_ends == old request.dead_ends + [breakdown.earlier + [breakdown.converter]]
+  claim every other: Text {
+    failure_count(request.dead_ends, other)
+      == failure_count(old request.dead_ends, other) + Int(other == breakdown.converter.name)
+  }
+
+  name = breakdown.converter.name
+  request.dead_ends.push(breakdown.earlier + [breakdown.converter])
+  if breakdown.status is :not_runnable | :failed(_) | :timed_out
+      or failure_count(request.dead_ends, name) >= max_failures {
+    request.without.push(name)
+  }
+}
+
+fn failure_count(dead_ends: [Route], name: Text) -> Int {
+  dead_ends.count(dead_end => dead_end.last() is some(link) and link.name == name)
 }
 
 // Returns the path of the result, and its note.
@@ -31,6 +75,8 @@ pub fn convert(
   conditions: Conditions,
   on_breakdown: fn(Breakdown),
 ) -> (Text, Text) {
+  proved require request.dead_ends.is_empty()
+
   // No converter is run that loses something required, however many have failed before it.
   claim before attempt.run(route, _, _, _, _) {
     every link in route {
@@ -67,11 +113,19 @@ pub fn convert(
   // This saves waiting for a result that can't be kept.
   _ = delivery.check_name_is_free(folder, name)
 
-  // Each breakdown takes a converter out of play, so the routes run out in the end.
+  // A converter can only fail so often, so the routes run out in the end.
   var remaining = request, breakdowns = List<Breakdown>()
   loop {
+    invariant every chain: [Converter] {
+      has_failed(chain) == any dead_end in remaining.dead_ends { dead_end == chain }
+    }
+
     invariant every converter: Text {
-      remaining.without.has(converter) == (request.without.has(converter) or has_failed(converter))
+      failure_count(remaining.dead_ends, converter) == failures_of(converter)
+    }
+
+    invariant every converter: Text {
+      remaining.without.has(converter) == (request.without.has(converter) or is_given_up(converter))
     }
 
     prove every other: [Converter] {
@@ -90,7 +144,19 @@ pub fn convert(
       }
       :broke_down(breakdown) => {
         on_breakdown(breakdown)
-        remaining.without.push(breakdown.converter.name)
+        prove every converter: Text {
+          failures_of(converter)
+            == failure_count(remaining.dead_ends, converter)
+              + Int(converter == breakdown.converter.name)
+        }
+
+        prove every chain: [Converter] {
+          has_failed(chain)
+            == (breakdown.earlier + [breakdown.converter] == chain
+              or any dead_end in remaining.dead_ends { dead_end == chain })
+        }
+
+        rule_out(edit remaining, breakdown)
         breakdowns.push(breakdown)
       }
     }

@@ -75,6 +75,7 @@ spec fn is_as_asked(request: Request, converters: [Converter]) -> Bool {
   any cli.read<Options> returned options {
     request.to == options.to and request.keep == options.keep and request.without == options.without
   }
+    and request.dead_ends.is_empty()
     and any drawer.parse returned parsed { parsed.converters == converters }
     and any original.examine returned document { document.format == request.from }
 }

@@ -345,6 +345,14 @@ test "a failure is no excuse to lose what's required" {
   })
 }
 
+test "with no route left, what the user left out is named, and then what failed" {
+  in_office(() => {
+    Exec.register("unrtf", each(Script { code: 1 }, Script { runnable: false }))
+    expect convert("a.wpd --without wpd2txt").stderr.lines().last()
+      == "readable: a.wpd: no route from wpd to txt without wpd2txt, unrtf"
+  })
+}
+
 test "a machine that can't start a process is no reason for a lossier route" {
   in_office(() => {
     Exec.spawn.answer_next(:failed(each(:busy, :too_many, :other)))

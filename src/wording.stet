@@ -50,8 +50,15 @@ pub fn describe(breakdown: Breakdown) -> Text {
 
 // Explains a request that has no route, and says so if requiring less would give it one.
 pub fn why_no_route(converters: [Converter], request: Request) -> Text {
+  var failed = List<Text>()
+  for dead_end in request.dead_ends {
+    if dead_end.last() is some(link) { failed.push_unique(link.name) }
+  }
+
+  // The ones that the user left out come first, and then each that failed, given up or not.
+  named = request.without.filter(name => not failed.has(name)) + failed
   var text = "no route from {request.from} to {request.to}"
-  if not request.without.is_empty() { text += " without {request.without.join(", ")}" }
+  if not named.is_empty() { text += " without {named.join(", ")}" }
 
   if routes.cheapest(converters, Request { ..request, keep: [] }) is some(route) {
     in_the_way = routes.losses(route).filter(feature => request.keep.has(feature))
