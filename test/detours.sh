@@ -124,3 +124,41 @@ expect_stderr <<'END'
 readable: doc: strip failed after sloppy: it exited with code 1
 readable: doc: no route from wp to txt without strip keeps all that you require (the cheapest would lose pages)
 END
+
+begin 'a converter never stops writing'
+converter loop wp html 1 nothing "yes '<html>page</html>'"
+converter careful wp html 2 nothing "$whole"
+converter strip html txt 1 nothing "sed 's/<[^>]*>//g'"
+converter plain wp txt 9 pages 'tail -n +2'
+expect_run 0 --max-output 1000 doc <<'END'
+File: doc
+Route: wp to txt, at a cost of 3
+  1. careful (wp to html) loses nothing
+  2. strip (html to txt) loses nothing
+Lost: nothing
+Planned around: loop failed: its output was over the limit of 1000 bytes
+Delivered: out/doc.txt
+
+END
+
+begin 'exactly the limit is fine'
+converter whole wp txt 1 nothing cat
+converter plain wp txt 9 pages 'tail -n +2'
+printf 'WP\nwidget\n' > ten
+printf 'WP\nwidgets\n' > eleven
+expect_run 0 --max-output 10 ten eleven <<'END'
+File: ten
+Route: wp to txt, at a cost of 1
+  1. whole (wp to txt) loses nothing
+Lost: nothing
+Delivered: out/ten.txt
+
+File: eleven
+Route: wp to txt, at a cost of 9
+  1. plain (wp to txt) loses pages
+Lost: pages
+Planned around: whole failed: its output was over the limit of 10 bytes
+Delivered: out/eleven.txt
+
+END
+cmp ten out/ten.txt || die 'the result is wrong'

@@ -29,3 +29,31 @@ mkdir many
 for n in $(seq 200); do echo "letter $n" > "many/$n"; done
 (ulimit -n 64 && "$PROGRAM" --drawer drawer --into batch --from f0 --to f2 many/* > /dev/null)
 for n in $(seq 200); do cmp "many/$n" "batch/$n.f2"; done
+
+# The default limit on output, to the byte. The second converter keeps it off the disk.
+cat > drawer <<'END'
+format f0
+format f1
+format f2
+converter over
+from f0
+to f1
+cost 1
+loses nothing
+run head -c 1000000001 /dev/zero
+converter exact
+from f0
+to f1
+cost 2
+loses nothing
+run head -c 1000000000 /dev/zero
+converter count
+from f1
+to f2
+cost 1
+loses nothing
+run wc -c
+END
+"$PROGRAM" --drawer drawer --into out --from f0 --to f2 short > /dev/null 2>&1
+[ "$(cat out/short.f2)" = 1000000000 ]
+grep -q 'over failed: its output was over the limit of 1000000000 bytes' out/short.f2.note
