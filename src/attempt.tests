@@ -23,7 +23,8 @@ fn try_route() -> u8 {
     })
 
     document = original.examine(options.file, tools.formats, "txt")
-    match run(route, document, tools, ".", Conditions { folder: ".", time_limit: 1m }) {
+    conditions = Conditions { folder: ".", time_limit: 1m, max_output: 100 }
+    match run(route, document, tools, ".", conditions) {
       :finished(product) => Console.print(product.output.read_all().utf8_lossy())
       :broke_down(found) =>
         Console.print("{found.converter.name}: {found.fault}: {found.last_words}")

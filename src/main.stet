@@ -19,17 +19,19 @@ import ./wording
 // Converts each FILE by the least lossy chain of the drawer's converters.
 data Options {
   files: Files,
-  drawer: cli.File,          // the list of formats and converters
-  into: cli.File?,           // the folder for the results and their notes
-  plan: Bool,                // only show the routes
-  to: Text = "txt",          // the format to end in
-  from: Text?,               // the format of the files, in place of what their opening bytes say
-  keep: List<Text>,          // a feature that mustn't be lost
-  without: List<Text>,       // a converter to leave out
+  drawer: cli.File,  // the list of formats and converters
+  into: cli.File?,  // the folder for the results and their notes
+  plan: Bool,  // only show the routes
+  to: Text = "txt",  // the format to end in
+  from: Text?,  // the format of the files, in place of what their opening bytes say
+  keep: List<Text>,  // a feature that mustn't be lost
+  without: List<Text>,  // a converter to leave out
   timeout: TimeLimit = 10m,  // how long one converter may take
+  max_output: ByteLimit = 1_000_000_000,  // how much one converter may write
 } where plan == (into is none), "give either --into or --plan"
 
 type Files = List<cli.File> where it.size > 0
+type ByteLimit = Int where it > 0, "has to be more than 0"
 type TimeLimit = Duration where it > 0s, "has to be more than 0"
 
 Options is cli.Cli {
@@ -39,7 +41,8 @@ Options is cli.Cli {
   to as "--to FORMAT",
   from as "--from FORMAT",
   keep as "--keep FEATURE",
-  without as "--without CONVERTER"
+  without as "--without CONVERTER",
+  max_output as "--max-output BYTES"
 }
 
 spec fn keeps_what_was_asked(route: [Converter]) -> Bool {
@@ -54,6 +57,11 @@ spec fn keeps_what_was_asked(route: [Converter]) -> Bool {
 claim before pipeline.run(route, _, _, _, _) { keeps_what_was_asked(route) }
 claim before wording.route_summary(_, _, route) { keeps_what_was_asked(route) }
 claim never uses programs except [pipeline.run]
+
+// Every chain is held to the limit that --max-output gives.
+claim before pipeline.run(_, _, _, _, conditions) {
+  any cli.read<Options> returned options { conditions.max_output == options.max_output }
+}
 
 // Outside a delivery, it only makes the output folder and writes to files that have no name.
 claim never uses files except [
@@ -141,6 +149,7 @@ fn handle_file(file: cli.File, tools: Drawer, options: Options) {
   conditions = Conditions {
     folder: "{options.drawer.setting().parent_folder()}",
     time_limit: options.timeout,
+    max_output: options.max_output,
   }
 
   (delivered, note) = conversion.convert(

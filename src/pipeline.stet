@@ -13,6 +13,7 @@ import ./inspection { Inspector }
 pub data Conditions {
   folder: Path,          // Where the converters run.
   time_limit: Duration,  // How long each one may hold up the chain.
+  max_output: Int,       // How many bytes each one may write.
 }
 
 pub data StageReport {
@@ -112,6 +113,13 @@ pub fn run(
           and tools.format(route[stage].to) is some(format)
           and inspection.fits(output_of(stage), format)
       }
+    }
+  }
+
+  // Nor does it get one if it wrote more than the limit, whether or not the rest was passed on.
+  claim if succeeds {
+    every stage, report in result {
+      if endings.went_well(report.ending) { output_of(stage).size <= conditions.max_output }
     }
   }
 

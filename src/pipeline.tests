@@ -4,6 +4,8 @@ import server/scenarios { read_file, run_command }
 
 with scenarios
 
+const max_output = 1_100_000  // A little more than a long stream.
+
 // Runs the programs a, b and c in a chain on the file `in`, and prints how each stage ended.
 fn run_chain() -> u8 {
   {
@@ -18,7 +20,8 @@ fn run_chain() -> u8 {
     })
 
     output = io.create_new("out", replacing: none)
-    for report in run(route, tools, "in", output, Conditions { folder: ".", time_limit: 1m }) {
+    conditions = Conditions { folder: ".", time_limit: 1m, max_output }
+    for report in run(route, tools, "in", output, conditions) {
       words = if report.last_words.is_empty() { "" } else { " ({report.last_words})" }
       Console.print("{report.ending.fault() else "ok"}{words}")
     }
@@ -148,15 +151,27 @@ test "a flaw stays on the record, though good output and an exit with 0 follow i
   )
 }
 
-table Conduct      | verdict: Str {
-  works            | "ok"
-  works_slowly     | "ok"
-  fails_at_once    | "it exited with code 1"
-  fails_at_the_end | "it exited with code 2"
-  is_no_program    | "it couldn't start: it isn't a program"
-  hangs            | "it ran out of time"
-  writes_junk      | "its output has the wrong opening bytes"
-  writes_nothing   | "its output is empty"
+table Conduct         | verdict: Str {
+  works               | "ok"
+  works_slowly        | "ok"
+  fails_at_once       | "it exited with code 1"
+  fails_at_the_end    | "it exited with code 2"
+  is_no_program       | "it couldn't start: it isn't a program"
+  hangs               | "it ran out of time"
+  writes_junk         | "its output has the wrong opening bytes"
+  writes_nothing      | "its output is empty"
+  fills_the_limit     | "ok"
+  passes_the_limit    | "its output was over the limit of 1100000 bytes"
+  passes_it_and_fails | "its output was over the limit of 1100000 bytes"
+  runs_away           | "its output was over the limit of 1100000 bytes"
+}
+
+fn Conduct.output(self, name: Str, is_long: Bool) -> Text {
+  if self is :fills_the_limit | :passes_the_limit | :passes_it_and_fails | :runs_away {
+    return "X:{name}" + ".".repeat(max_output - 3)
+  }
+
+  (if is_long { long_stream() } else { "X:" }) + name
 }
 
 fn Conduct.script(self, output: Str) -> Script {
@@ -169,6 +184,14 @@ fn Conduct.script(self, output: Str) -> Script {
     :hangs => Script { steps: [:sleep(1h)] }
     :writes_junk => Script { steps: [:stdout("junk"), :sleep(1h)] }
     :writes_nothing => writes("")
+    :fills_the_limit => writes(output)
+    :passes_the_limit => Script { steps: [:read_to_end, :stdout(output), :sleep(1s), :stdout(".")] }
+    :passes_it_and_fails => Script {
+      code: 1,
+      ignores_signals: true,
+      steps: [:stdout(output + ".")],
+    }
+    :runs_away => Script { ignores_signals: true, steps: [:stdout(output.repeat(2)), :sleep(1h)] }
   }
 }
 
@@ -176,9 +199,10 @@ test "whatever the others do, the first stage to misbehave is the first with a f
   conducts: [Conduct; 3],
   is_long: Bool,
 ) {
-  outputs = ["a", "b", "c"].map(name => (if is_long { long_stream() } else { "X:" }) + name)
+  outputs = [0, 1, 2].map(stage => conducts[stage].output("{stage}", is_long))
   scripts = [0, 1, 2].map(stage => conducts[stage].script(outputs[stage]))
   with_chain(scripts[0], scripts[1], scripts[2], verdicts => {
+    expect (read_file("out") else "").size <= max_output
     for stage, conduct in conducts {
       expect verdicts[stage] == conduct.verdict
       if conduct.verdict != "ok" { return }
