@@ -10,9 +10,6 @@
 - **May a converter finish its work in the background?** Here what it started gets 2 s after it
   exits, so that `convert > >(filter)` works. How that work ends isn't seen, so if it crashes in
   those 2 s, a short result is delivered. With no such time, those scripts would fail at random.
-- **Should a converter's output have a size limit?** Here it has none. A last converter that writes
-  without end can fill the output folder's disk before its time is up. The space is then freed, but
-  the file fails and no other route is tried.
 - **Should a result be as private as its document?** Here it gets the permissions of any new file,
   so the text of a document that only its owner can read may be readable by others.
 
@@ -24,6 +21,7 @@
 4. The first converter in a chain to fail is the one that's named, and not those it dragged down.
 5. Every result comes with a note that lists everything that its route is declared to lose.
 6. None of my files is overwritten, and a result is whole or absent.
+7. No converter's result is larger than `--max-output`, or cut short to fit it.
 
 ## Other rules
 - At equal cost, the route with fewer declared losses wins, and then the shorter one. A feature that
@@ -40,6 +38,9 @@
 - A converter's time runs only while it's the earliest in its chain that's still running and isn't
   blocked by the next. One that's stopped gets up to 2 s between SIGTERM and SIGKILL, and so do the
   processes that it started.
+- A converter that passes `--max-output` is said to have done so however it then ends, unless its
+  time had already run out or its output was already bad. What it writes to standard error isn't
+  counted. The option's value has to fit in 63 bits.
 - If this program runs out of disk, memory, processes or descriptors, the file fails. That's no
   reason to take a lossier route.
 - If the result's name is taken, the file fails, even if an earlier run made that result. So of two

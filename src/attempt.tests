@@ -31,7 +31,7 @@ fn try_route() -> u8 {
     }
   } catch e {
     match e {
-      BadOriginal(bad) => Console.print(bad.flaw.description)
+      BadOriginal(bad) => Console.print(bad.flaw.description())
       io.Error(error) => Console.print("{error.reason.name}")
       else => return 1
     }

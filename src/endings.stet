@@ -17,8 +17,11 @@ pub fn Ending.fault(self) -> Text? {
   claim (result is none) == went_well(self)
 
   // Bad output is why we stopped a stage, but only a symptom if it failed by itself.
-  if @status is :exited(0) | :canceled and @flaw is some(flaw) {
-    return "its output {flaw.description}"
+  // Too much output is a fault however it ended, unless its time had already run out.
+  if @flaw is some(flaw)
+      and (@status is :exited(0) | :canceled
+        or (flaw is :over_limit(_) and @status is not :timed_out)) {
+    return "its output {flaw.description()}"
   }
 
   match @status {

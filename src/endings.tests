@@ -17,3 +17,12 @@ test "an exit code of 0 isn't enough" {
     == "it exited with part of its work still running"
   expect blame([clean, clean]) is none
 }
+
+test "too much output is the fault however the stage ended, unless it had run out of time" {
+  expect Ending {
+    status: each(:exited(0), :exited(1), :killed(9), :canceled),
+    flaw: :over_limit(10),
+  }.fault() == "its output was over the limit of 10 bytes"
+
+  expect Ending { status: :timed_out, flaw: :over_limit(10) }.fault() == "it ran out of time"
+}

@@ -1,11 +1,19 @@
-// Checks a stream against the format that it's meant to be in, a chunk at a time.
+// Checks a stream against the format that it's meant to be in, and any limit on its size, a chunk
+// at a time.
 import ./formats { Format }
 
-pub table Flaw  | description: Str {
-  empty         | "is empty"
-  wrong_opening | "has the wrong opening bytes"
-  not_text      | "isn't UTF-8 text"
-  blank         | "is blank"
+pub type ByteLimit = Int where it > 0, "has to be more than 0"
+
+pub type Flaw = empty | wrong_opening | not_text | blank | over_limit(Int)
+
+pub fn Flaw.description(self) -> Text {
+  match self {
+    :empty => "is empty"
+    :wrong_opening => "has the wrong opening bytes"
+    :not_text => "isn't UTF-8 text"
+    :blank => "is blank"
+    :over_limit(limit) => "was over the limit of {limit} bytes"
+  }
 }
 
 // Whether a whole stream is what its format says.
@@ -29,40 +37,47 @@ spec fn is_blank_point(point: Int) -> Bool {
 
 pub type Inspector {
   pub readonly format: Format,
+  pub readonly max_size: ByteLimit?,
   pub readonly flaw: Flaw? = none,  // The first that was found. Nothing that follows can clear it.
   head: List<u8> = [],              // The stream's first bytes, as far as the longest opening.
   partial_char: List<u8> = [],      // The start of a character that the last chunk cut in two.
-  is_empty: Bool = true,
+  size: Int = 0,
   is_blank: Bool = true,
   pub readonly stream: ProofOnly<List<u8>> = proof_only([]),  // All that has been added.
   text: ProofOnly<List<u8>> = proof_only([]),  // The part of it that has passed for text.
 }
-  claim @is_empty or @stream.size > 0
+  claim @flaw is not none or @size == @stream.size
+  claim if @flaw is none and @max_size is some(limit) { @size <= limit }
   claim @head.is_prefix_of(@stream)
   claim @flaw is not none or @head.size == min(@stream.size, @format.opening_size())
   claim is_clean_text(@text) and (@is_blank or has_content(@text))
   claim if @format.is_text and @flaw is none { @stream == @text + @partial_char }
 
-pub fn Inspector.new(format: Format) -> Inspector { Inspector { format } }
+pub fn Inspector.new(format: Format, max_size: ByteLimit? = none) -> Inspector {
+  Inspector { format, max_size }
+}
 
 // Whether enough has arrived to show that the stream begins as it should.
 pub fn Inspector.has_good_opening(self) -> Bool { @format.can_begin_with(@head) }
 
 // Looks at the next chunk, and returns the flaw that the stream has shown so far, if any.
 pub fn Inspector.add(edit self, chunk: [u8]) -> Flaw? {
-  claim @stream == old @stream + chunk and @format == old @format
+  claim @stream == old @stream + chunk and @format == old @format and @max_size == old @max_size
   claim result == @flaw and (old @flaw is none or @flaw == old @flaw)
 
   @stream = proof_only(@stream + chunk)
   if @flaw is not none { return @flaw }
-  if not chunk.is_empty() { @is_empty = false }
+
+  // What's past the limit isn't looked at, so the flaw doesn't depend on where the chunks end.
+  allowed = if @max_size is some(limit) { chunk.first_items(limit - @size) } else { chunk }
+  @size += allowed.size
 
   opening_size = @format.opening_size()
-  @head.extend(chunk.first_items(opening_size - @head.size))
+  @head.extend(allowed.first_items(opening_size - @head.size))
   if @head.size == opening_size and not @format.can_begin_with(@head) {
     @flaw = :wrong_opening
   } else if @format.is_text {
-    bytes = concat([@partial_char, chunk])
+    bytes = concat([@partial_char, allowed])
     if clean_text(bytes.trim_partial_char()) is some(text) {
       @is_blank = @is_blank and is_all_blank(text)
       @text = proof_only(@text + text)
@@ -72,6 +87,7 @@ pub fn Inspector.add(edit self, chunk: [u8]) -> Flaw? {
     }
   }
 
+  if @flaw is none and allowed.size < chunk.size { @flaw = :over_limit(@size) }
   @flaw
 }
 
@@ -96,10 +112,11 @@ fn is_all_blank(text: Str) -> Bool {
 // Returns the flaw that the stream has if it ends here.
 pub fn Inspector.flaw_at_end(self) -> Flaw? {
   claim if result is none { fits(@stream, @format) }
+  claim if result is none and @max_size is some(limit) { @stream.size <= limit }
   claim @flaw is none or result == @flaw
 
   if @flaw is not none { return @flaw }
-  if @is_empty { return :empty }
+  if @size == 0 { return :empty }
   if not @has_good_opening() { return :wrong_opening }
   if not @partial_char.is_empty() { return :not_text }
 

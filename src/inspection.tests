@@ -2,8 +2,8 @@ const binary = Format { name: "bin", openings: [['A', none, 'C'], ['Z']] }
 const plain_text = Format { name: "txt", is_text: true }
 const marked_text = Format { name: "rtf", openings: [['A', 'A']], is_text: true }
 
-fn inspect(format: Format, stream: [u8], chunk_size: Int) -> Flaw? {
-  var inspector = Inspector(format)
+fn inspect(format: Format, stream: [u8], chunk_size: Int, max_size: ByteLimit? = none) -> Flaw? {
+  var inspector = Inspector(format, max_size)
   for chunk in stream.chunks(chunk_size) {
     if inspector.add(chunk) is some(flaw) { return flaw }
   }
@@ -37,6 +37,14 @@ test "text has to be UTF-8 to its end, with something in it" {
   expect inspect(plain_text, ['o', 'k', 0xc2], size) == :not_text
   expect inspect(plain_text, "o\0k\0", size) == :not_text
   expect inspect(plain_text, "\u{feff} \n\u{c}\u{c}", size) == :blank
+}
+
+test "a stream may fill its limit, and the flaw that comes first is the one that's found" {
+  size = each(1, 2, 100)
+  expect inspect(plain_text, "5 µm", size, max_size: 5) is none
+  expect inspect(plain_text, each("5 µm.", "5 µm\0", "5 mmµ"), size, max_size: 5) == :over_limit(5)
+  expect inspect(plain_text, "5\0µm.", size, max_size: 5) == :not_text
+  expect inspect(binary, "ABC", size, max_size: 2) == :over_limit(2)
 }
 
 table Piece   | bytes: List<u8> {

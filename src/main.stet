@@ -11,6 +11,7 @@ import ./attempt { BadOriginal }
 import ./conversion { NoRoute }
 import ./delivery
 import ./drawer { Converter, Drawer }
+import ./inspection { ByteLimit }
 import ./original { Unidentified }
 import ./pipeline { Conditions }
 import ./routes { Request }
@@ -31,7 +32,6 @@ data Options {
 } where plan == (into is none), "give either --into or --plan"
 
 type Files = List<cli.File> where it.size > 0
-type ByteLimit = Int where it > 0, "has to be more than 0"
 type TimeLimit = Duration where it > 0s, "has to be more than 0"
 
 Options is cli.Cli {
@@ -175,7 +175,7 @@ fn handle_files(tools: Drawer, options: Options) -> u8 {
         io.Error(error) => error.unquoted()
         Unidentified(:unknown) => "it begins like no format in the drawer, so name one with --from"
         Unidentified(:ambiguous(names)) => "it could be {names.join(" or ")}, so choose with --from"
-        BadOriginal(bad) => "it should already be {options.to}, but {bad.flaw.description}"
+        BadOriginal(bad) => "it should already be {options.to}, but {bad.flaw.description()}"
         NoRoute(failure) => wording.why_no_route(tools.converters, failure.request)
       }
 

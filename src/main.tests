@@ -4,8 +4,8 @@ import sim
 import system { FsError }
 import unix { SystemError }
 import server/scenarios {
-  CommandResult, check_all_or_nothing, check_concurrent, read_file, remove_file, run_command,
-  start_command, wait, write_file,
+  CommandResult, check_all_or_nothing, check_concurrent, main_host, read_file, remove_file,
+  run_command, start_command, wait, write_file,
 }
 
 with scenarios
@@ -157,6 +157,15 @@ test "a misspelled option or a bad drawer stops everything" {
 
     write_file("drawer", "format txt\nends 00")
     expect plan("a.wpd") == refusal(2, "drawer:2: a format has no `ends`")
+  })
+}
+
+test "--max-output takes only a whole number above 0" {
+  in_office(() => {
+    result = convert("a.wpd --max-output=" + each("0", "-1", "1.5", "1e3", "10k", "ten", ""))
+    expect result.exit_code == 2
+      and result.stderr.contains("--max-output")
+      and Exec.calls.is_empty()
   })
 }
 
@@ -391,6 +400,39 @@ test "a converter that can't start is planned around, unless the machine has run
       expect result.exit_code == 0 and read_file("out/a.wpd.txt") == "claim 1, directly"
       expect result.stdout.contains("Planned around: wpd2rtf failed: it couldn't start")
     }
+  })
+}
+
+fn leave_free(bytes: Int) {
+  main_host().edit_disk(disk => { disk.free_bytes = bytes })
+}
+
+test "a runaway is planned around before it fills the disk, but a full disk fails the file" {
+  in_office(() => {
+    Exec.register("unrtf", writes("claim ".repeat(100_000)))
+    leave_free(100_000)
+    expect convert("a.wpd --max-output 200000").exit_code == 1 and not Exec.calls.has(["wpd2txt"])
+    expect read_file("out/a.wpd.txt") is none
+
+    result = convert("a.wpd --max-output 50000")
+    expect result.stderr
+      == "readable: a.wpd: unrtf failed after wpd2rtf: "
+        + "its output was over the limit of 50000 bytes\n"
+    expect result.exit_code == 0 and read_file("out/a.wpd.txt") == "claim 1, directly"
+  })
+}
+
+test "the limit is for each converter by itself, in each attempt, and not for a copy" {
+  in_office(() => {
+    Exec.register(each("wpd2rtf", "unrtf"), writes("RTF ".repeat(6)))
+    expect convert("a.wpd --max-output 17").exit_code == 0
+    expect read_file("out/a.wpd.txt") == "claim 1, directly"
+
+    write_file("b.wpd", "WPC claim 2")
+    expect convert("b.wpd --max-output 24").stderr == ""
+
+    expect convert("memo --from txt --max-output 1").exit_code == 0
+    expect read_file("out/memo.txt") == "OLE"
   })
 }
 

@@ -8,12 +8,12 @@ import tasks
 import unix { FileInfo }
 import ./drawer { Converter, Drawer }
 import ./endings { Ending }
-import ./inspection { Inspector }
+import ./inspection { ByteLimit, Inspector }
 
 pub data Conditions {
-  folder: Path,          // Where the converters run.
-  time_limit: Duration,  // How long each one may hold up the chain.
-  max_output: Int,       // How many bytes each one may write.
+  folder: Path,           // Where the converters run.
+  time_limit: Duration,   // How long each one may hold up the chain.
+  max_output: ByteLimit,  // How many bytes each one may write.
 }
 
 pub data StageReport {
@@ -141,12 +141,14 @@ pub fn run(
     invariant pipeline.stages.size == index
     invariant exec.start.calls.size == index
     invariant every at, stage in pipeline.stages {
-      stage.is_new() and tools.format(route[at].to) == stage.inspector.format
+      stage.is_new()
+        and tools.format(route[at].to) == stage.inspector.format
+        and stage.inspector.max_size == conditions.max_output
     }
 
     // The first converter gets the file itself, so it can seek in it, or open /dev/stdin.
     input: exec.Stdio = if index == 0 { :file(source, :read) } else { :pipe }
-    pipeline.start(link, tools, input, conditions.folder)
+    pipeline.start(link, tools, input, conditions)
   }
 
   pipeline.run_to_end(output) catch e {
@@ -157,8 +159,21 @@ pub fn run(
   pipeline.stages.map(stage => stage.report())
 }
 
-fn Pipeline.start(edit self, link: Converter, tools: Drawer, input: exec.Stdio, folder: Path) {
-  options = exec.Start { input, output: :pipe, error: :pipe, folder, group: :tree(grace) }
+fn Pipeline.start(
+  edit self,
+  link: Converter,
+  tools: Drawer,
+  input: exec.Stdio,
+  conditions: Conditions,
+) {
+  options = exec.Start {
+    input,
+    output: :pipe,
+    error: :pipe,
+    folder: conditions.folder,
+    group: :tree(grace),
+  }
+
   FileInfo.forget_causes()
   started = exec.start(exec.any_program(link.command[0], link.command[1..]), options)
 
@@ -172,7 +187,7 @@ fn Pipeline.start(edit self, link: Converter, tools: Drawer, input: exec.Stdio, 
   }
 
   format = tools.format(link.to) else panic("the drawer declares each converter's formats")
-  @stages.push(Stage { inspector: Inspector(format) })
+  @stages.push(Stage { inspector: Inspector(format, conditions.max_output) })
 }
 
 // Judges the start that has just failed. Two of the reasons could mean either, so the system's own
@@ -191,6 +206,7 @@ fn is_converters_fault(reason: system.FsError) -> Bool {
 spec fn is_up_to_date(stages: [Stage], at_start: [Stage]) -> Bool {
   stages.size == at_start.size and every index, stage in stages {
     stage.inspector.format == at_start[index].inspector.format
+      and stage.inspector.max_size == at_start[index].inspector.max_size
       and stage.inspector.stream == output_of(index)
       and if stage.exit is some(exit) and exit.status is :exited(0) and exit.complete {
         has_exited_cleanly(index)

@@ -145,7 +145,12 @@ chain 'the first writes junk for ever, and ignores SIGTERM' 'trap "" TERM; exec 
 expect_detour 'first failed: its output has the wrong opening bytes'
 
 chain 'the first never stops writing' 'exec yes DOC' 'cat > /dev/null'
-expect_detour 'first failed: it ran out of time' --timeout 3s
+expect_detour 'first failed: it ran out of time' --timeout 3s --max-output 1000000000000
+
+chain 'the second runs away, and ignores SIGTERM' 'gzip -d' 'trap "" TERM; echo $$ > pid; exec yes'
+expect_detour 'second failed after first: its output was over the limit of 5000000 bytes' \
+  --max-output 5000000 --timeout 2s
+is_gone tools/pid || die 'a process was left running'
 
 chain 'work is left running' 'gzip -d' 'cat; sleep 60 & echo $! > pid'
 expect_detour 'second failed after first: it exited with part of its work still running'
