@@ -1,11 +1,13 @@
 // These tests run the real main on a simulated machine.
 import exec { Script }
+import file_details
+import io
 import sim
 import system { FsError }
 import unix { SystemError }
 import server/scenarios {
-  CommandResult, check_all_or_nothing, check_concurrent, main_host, read_file, remove_file,
-  run_command, start_command, wait, write_file,
+  CommandResult, HostProcess, check_all_or_nothing, check_concurrent, main_host, read_file,
+  remove_file, run_command, start_command, wait, write_file,
 }
 
 with scenarios
@@ -301,6 +303,82 @@ test "a file that the user saves during a run isn't overwritten either" {
     } else {
       expect result.exit_code == 0 and read_file("out/a.wpd.txt") == "claim 1, by way of RTF"
     }
+  })
+}
+
+fn set_mode(path: Path, mode: Int) {
+  main_host().run_function(() => file_details.chmod(path, mode) catch _ { panic("it's there") })
+}
+
+// The mode of each file in the output folder that isn't the user's own work.
+fn output_modes() -> List<Int> {
+  main_host()
+    .run_function(
+      () => {
+        var modes = List<Int>()
+        if io.exists("out") {
+          for name in io.list_names("out") {
+            if io.read("out/{name}") == "my own work".bytes { continue }
+            if file_details.metadata("out/{name}", follow: false) is some(file) {
+              modes.push(file.mode)
+            }
+          }
+        }
+
+        modes
+      } catch _ {
+        panic("the folder can be read")
+      }
+    )
+}
+
+type Permissions = Int where 0 <= it <= 0o777
+type OthersPermissions = Int where 0 <= it <= 0o077
+
+test "a result and its note are as open as their document, less the umask" (
+  permissions: Permissions,
+  umask: OthersPermissions,
+  is_copied: Bool,
+) {
+  in_office(() => {
+    set_mode("a.wpd", permissions | 0o400)
+    main_host().edit_disk(disk => { disk.default_umask = umask })
+    expect convert(if is_copied { "a.wpd --from txt" } else { "a.wpd" }).exit_code == 0
+
+    var expected = 0o600
+    for bit in [0o040, 0o020, 0o004, 0o002] {
+      if (permissions & bit) != 0 and (umask & bit) == 0 { expected += bit }
+    }
+
+    expect output_modes() == [expected, expected]
+  })
+}
+
+// Looks whenever the program waits, as it does for each sync, until it exits.
+fn expect_to_stay_private(process: HostProcess) {
+  while process.exit_code() is none {
+    expect output_modes().all(mode => mode == 0o600)
+    wait(1ms)
+  }
+}
+
+test "no draft is ever more open than its document, even if an open file takes its name" {
+  in_office(() => {
+    set_mode("a.wpd", 0o600)
+    path = each("out/a.wpd.txt", "out/a.wpd.txt.note")
+    operation = each(1..=70)
+    process = start_command("--drawer drawer --into out a.wpd")
+    (_, was_saved) = sim.pause_at_file_operation(
+      operation,
+      1m,
+      () => expect_to_stay_private(process),
+      _ => {
+        expect output_modes().all(mode => mode == 0o600)
+        save_own_work(path)
+      },
+    )
+
+    if operation == 70 { expect was_saved is none }  // So no operation was left out.
   })
 }
 
