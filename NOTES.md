@@ -10,8 +10,6 @@
 - **May a converter finish its work in the background?** Here what it started gets 2 s after it
   exits, so that `convert > >(filter)` works. How that work ends isn't seen, so if it crashes in
   those 2 s, a short result is delivered. With no such time, those scripts would fail at random.
-- **Should a result be as private as its document?** Here it gets the permissions of any new file,
-  so the text of a document that only its owner can read may be readable by others.
 
 ## Rules that must always hold
 1. My document never goes through a converter that's declared to lose something that I require.
@@ -22,6 +20,7 @@
 5. Every result comes with a note that lists everything that its route is declared to lose.
 6. None of my files is overwritten, and a result is whole or absent.
 7. No converter's result is larger than `--max-output`, or cut short to fit it.
+8. No result, note or draft gives group or others a permission that its document doesn't.
 
 ## Other rules
 - At equal cost, the route with fewer declared losses wins, and then the shorter one. A feature that

@@ -101,10 +101,11 @@ pub fn convert(
   }
 
   // The note begins with the summary of the route that made the result.
-  claim before delivery.deliver(_, _, product, note) {
+  claim before delivery.deliver(_, _, product, note, _) {
     wording.route_summary(document.name, request, product.route).bytes.is_prefix_of(note)
   }
 
+  claim before delivery.deliver(_, _, _, _, document_mode) { document_mode == document.mode }
   claim if succeeds { delivery.deliver(note: result.1) returned _ }
 
   folder = io.Folder.open_or_create(into)
@@ -139,7 +140,7 @@ pub fn convert(
     match attempt.run(route, document, tools, into, conditions) {
       :finished(product) => {
         note = wording.note(document.name, request, product.route, breakdowns)
-        delivery.deliver(folder, name, product, note)
+        delivery.deliver(folder, name, product, note, document.mode)
         return (folder.name_of(name), note)
       }
       :broke_down(breakdown) => {

@@ -38,7 +38,13 @@ pub fn check_name_is_free(folder: io.Folder, name: Str) -> Bool {
   true
 }
 
-pub fn deliver(folder: io.Folder, name: Str, product: Product, note: Str) {
+// Whether a file that's made with this mode gives group and others nothing that the document
+// doesn't. With no mode, it would be as open as any new file.
+spec fn is_as_private(mode: Int?, document_mode: Int) -> Bool {
+  mode is some(bits) and (bits & 0o077 & ~document_mode) == 0
+}
+
+pub fn deliver(folder: io.Folder, name: Str, product: Product, note: Str, document_mode: Int) {
   // The note lists what's lost by the route that made this product.
   proved require note.bytes.contains(wording.loss_line(routes.losses(product.route)))
 
@@ -53,20 +59,36 @@ pub fn deliver(folder: io.Folder, name: Str, product: Product, note: Str) {
 
   // The result only appears as a finished draft, and all of the product is read to make that.
   claim before io.Folder.rename_new(_, staged, _, _, _) {
-    io.Folder.stage_with(at: staged, durable: true) returned _
+    any io.Folder.create_new(_, created) returned file {
+      created == staged and any io.File.sync(synced) returned _ { identical(synced, file) }
+    }
   }
 
+  claim before io.File.sync { io.File.read_with returned _ }
   claim before io.File.read_with(source, at, max_bytes, _) {
     identical(source, product.output) and at == 0 and max_bytes == system.no_limit
   }
 
   claim if succeeds { io.Folder.rename_new returned _ }
 
+  // Each file is as private as the document from the moment that it's made.
+  claim before io.Folder.save_new(_, _, _, mode, _) { is_as_private(mode, document_mode) }
+  claim before io.Folder.create_new(_, _, replacing, mode, _) {
+    replacing is none and is_as_private(mode, document_mode)
+  }
+
+  // Only the new draft is written to.
+  claim before io.File.add(written, _) {
+    any io.Folder.create_new returned file { identical(written, file) }
+  }
+
   // None of these calls replaces a file. All that's removed is a draft, or a draft's note.
   claim never uses files except [
     files.read,
     io.Folder.lock,
-    io.Folder.stage_with,
+    io.Folder.create_new,
+    io.File.add,
+    io.File.sync,
     io.Folder.sync,
     io.Folder.save_new,
     io.Folder.rename_new,
@@ -86,14 +108,15 @@ pub fn deliver(folder: io.Folder, name: Str, product: Product, note: Str) {
   has_stray_note = check_name_is_free(folder, name)
   if has_stray_note { folder.remove(note_name(name)) }
 
+  mode = 0o600 | (document_mode & 0o066)
   draft = draft_name(name)
   folder.remove(draft)  // A killed run may have left it.
   {
-    folder.stage_with(name, at: draft, add => product.output.read_with(chunk => add(chunk)))
+    write_draft(folder, draft, product, mode)
     folder.sync()  // So that a power cut can't leave the note without its draft.
 
     // The copy may have taken minutes, so either name may have been taken since the check.
-    folder.save_new(note_name(name), note_heading + note)
+    folder.save_new(note_name(name), note_heading + note, mode: mode)
     folder.rename_new(draft, name) catch io.Error { reason: :exists, .. } {
       folder.remove(note_name(name))  // Another program took the name, so this isn't its note.
       fail folder.error(name, :exists)
@@ -101,6 +124,21 @@ pub fn deliver(folder: io.Folder, name: Str, product: Product, note: Str) {
   } catch e {
     // The first failure is the one to report.
     as_cleanup(() => give_up(folder, name, e) catch _ {})
+    fail e
+  }
+}
+
+// `stage_with` won't do, since it would copy the permissions of a file that has just taken the
+// result's name.
+fn write_draft(folder: io.Folder, draft: Str, product: Product, mode: Int) {
+  require 0 <= mode <= 0o777
+
+  {
+    file = folder.create_new(draft, replacing: none, mode: mode)
+    product.output.read_with(chunk => file.add(chunk))
+    file.sync()
+  } catch e {
+    as_cleanup(() => folder.remove(draft) catch _ {})
     fail e
   }
 }

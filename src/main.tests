@@ -312,24 +312,16 @@ fn set_mode(path: Path, mode: Int) {
 
 // The mode of each file in the output folder that isn't the user's own work.
 fn output_modes() -> List<Int> {
-  main_host()
-    .run_function(
-      () => {
-        var modes = List<Int>()
-        if io.exists("out") {
-          for name in io.list_names("out") {
-            if io.read("out/{name}") == "my own work".bytes { continue }
-            if file_details.metadata("out/{name}", follow: false) is some(file) {
-              modes.push(file.mode)
-            }
-          }
-        }
+  main_host().run_function(() => list_output_modes() catch _ { panic("the folder can be read") })
+}
 
-        modes
-      } catch _ {
-        panic("the folder can be read")
-      }
-    )
+fn list_output_modes() -> List<Int> {
+  if not io.exists("out") { return [] }
+  io.list_names("out").filter_map(name => {
+    // A run may have removed it since it was listed.
+    file = io.open("out/{name}") catch io.Error { reason: :missing, .. } { return none }
+    if file.read_all() == "my own work".bytes { none } else { file_details.metadata_of(file).mode }
+  })
 }
 
 type Permissions = Int where 0 <= it <= 0o777
@@ -497,6 +489,20 @@ test "a runaway is planned around before it fills the disk, but a full disk fail
       == "readable: a.wpd: unrtf failed after wpd2rtf: "
         + "its output was over the limit of 50000 bytes\n"
     expect result.exit_code == 0 and read_file("out/a.wpd.txt") == "claim 1, directly"
+  })
+}
+
+test "a draft that doesn't fit on the disk is removed, even if the note's name is taken meanwhile" {
+  in_office(() => {
+    Exec.register("unrtf", writes("claim ".repeat(10_000)))
+    leave_free(90_000)
+    (result, _) = sim.pause_at_file_operation(
+      each(1..=70),
+      1m,
+      () => convert("a.wpd"),
+      _ => save_own_work("out/a.wpd.txt.note"),
+    )
+    expect result.exit_code == 1 and read_file("out/.a.wpd.txt.partial") is none
   })
 }
 

@@ -11,6 +11,7 @@ pub data Original {
   format: Text,
   stat: io.Stat,
   changed: system.FileTime,  // Its ctime, which no program can put back.
+  mode: Int,                 // Its permissions, or those of the file that it links to.
 }
 
 pub fn Original.base_name(self) -> Str {
@@ -30,6 +31,10 @@ pub type Unidentified = unknown | ambiguous(List<Text>)
 
 // Looks at the file's opening bytes, unless the user has said what format it's in.
 pub fn examine(file: cli.File, known_formats: [Format], stated_format: Text?) -> Original {
+  claim if succeeds {
+    any file_details.metadata_of returned metadata { result.mode == metadata.mode }
+  }
+
   opened = io.open(file.path())
 
   // A pipe won't do, since each route reads the document from its start.
@@ -37,9 +42,16 @@ pub fn examine(file: cli.File, known_formats: [Format], stated_format: Text?) ->
   if stat.kind is :folder { fail opened.error(:is_folder) }
   if stat.kind is not :file { fail opened.error(:not_file) }
 
-  changed = file_details.metadata_of(opened).changed
+  metadata = file_details.metadata_of(opened)
   format = stated_format else identify(opened, known_formats)
-  Original { path: file.path(), name: file.text(), format, stat, changed }
+  Original {
+    path: file.path(),
+    name: file.text(),
+    format,
+    stat,
+    changed: metadata.changed,
+    mode: metadata.mode,
+  }
 }
 
 fn identify(file: io.File, known_formats: [Format]) -> Text {
