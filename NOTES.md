@@ -1,15 +1,7 @@
 # Notes
 
 ## Open questions about the spec
-- **What is a route's "declared cost"?** Here each converter declares a whole number, and a route
-  costs their sum. So "least lossy" is only as true as those numbers. What a converter loses
-  counts only through `--keep`, and to break a tie.
-- **Has a converter failed if it exits with 0 before it has read all of its input?** Here it's
-  believed, since some formats have padding after their end. So one that quietly stops after a page
-  gives a short result, and the note doesn't say so. The ones before it still have to finish well.
-- **May a converter finish its work in the background?** Here what it started gets 2 s after it
-  exits, so that `convert > >(filter)` works. How that work ends isn't seen, so if it crashes in
-  those 2 s, a short result is delivered. With no such time, those scripts would fail at random.
+None.
 
 ## Rules that must always hold
 1. My document never goes through a converter that's declared to lose something that I require.
@@ -23,8 +15,9 @@
 8. No result, note or draft gives group or others a permission that its document doesn't.
 
 ## Other rules
-- At equal cost, the route with fewer declared losses wins, and then the shorter one. A feature that
-  two of its converters lose counts twice.
+- What a converter loses counts only through `--keep`, and to break a tie. At equal cost, the route
+  with fewer declared losses wins, and then the shorter one. A feature that two of its converters
+  lose counts twice.
 - The message that there's no route names the converters that I left out, and then each one that
   failed, once, in the order that they first failed.
 - The opening with the most exact bytes identifies a file. If two formats tie, or none matches, the
@@ -40,6 +33,8 @@
 - A converter that passes `--max-output` is said to have done so however it then ends, unless its
   time had already run out or its output was already bad. What it writes to standard error isn't
   counted. The option's value has to fit in 63 bits.
+- A converter that exits with 0 early doesn't excuse the ones before it, which still have to finish
+  well.
 - If this program runs out of disk, memory, processes or descriptors, the file fails. That's no
   reason to take a lossier route.
 - If the result's name is taken, the file fails, even if an earlier run made that result. So of two
