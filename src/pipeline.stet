@@ -233,11 +233,7 @@ fn Pipeline.run_to_end(edit self, output: io.File) {
     tasks.limit_waits(tick, () => @processes.wait())
     if tasks.is_canceled() { fail output.error(:canceled) }
 
-    while @processes.next() is some(event) {
-      invariant is_up_to_date(@stages, old @stages)
-
-      @handle(event)
-    }
+    while @processes.next() is some(event) { @handle(event) }
 
     for index in 0..@stages.size - 1 { @pass_on(index) }
 

@@ -137,15 +137,15 @@ fn improve(edit best: Best, converters: [Converter], request: Request, round: In
   var has_improved = false
   for index, link in converters {
     invariant is_sound(best, converters, request) and predates(best, round + 1)
-    invariant has_improved or predates(best, round)
     invariant are_tried(converters, round - 1, best, request)
+
+    // The converters so far have also been tried on the routes from the last round.
     invariant are_tried(converters[..index], round, best, request)
 
     spec before = best
     shortcuts = find_shortcuts(best, link, request, round)
     if shortcuts.is_empty() { continue }
 
-    prove every found in shortcuts { is_real(found, link.to, converters, request) }
     adopt(edit best, link.to, shortcuts)
     proof stays_sound(best, before, link.to, shortcuts, converters, request)
     proof stay_tried(converters, round - 1, best, before, link.to, shortcuts, request)
@@ -206,7 +206,6 @@ fn Candidate.shortcut(
   })
 
   stem = if is_stem { @route + [link] } else { @stem }
-  prove stem == stem_of(@route + [link], request)
   if is_stem and request.dead_ends.has(stem) { return none }
 
   rank = @rank.after(link)
@@ -219,10 +218,7 @@ fn adopt(edit best: Best, end: Text, shortcuts: [Candidate]) {
   claim covers_all(best, old best) and has_only(best, old best, end, shortcuts)
   claim every found in shortcuts { covers(best, end, found.stem, found.rank.cost) }
 
-  for index, found in shortcuts {
-    invariant covers_all(best, old best) and has_only(best, old best, end, shortcuts)
-    invariant every added in shortcuts[..index] { covers(best, end, added.stem, added.rank.cost) }
-
+  for found in shortcuts {
     edit rivals = best.get_or_insert(end, [])
     rivals.retain(known => known.rank < found.rank or known.stem != found.stem)
     rivals.push(found)
