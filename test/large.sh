@@ -19,6 +19,15 @@ long_drawer 50 > drawer
 "$PROGRAM" --drawer drawer --into out --from f0 --to f50 short > /dev/null
 cmp short out/short.f50
 
+# Two converters for each step make 2^50 routes, and both of the last ones fail, three times each.
+long_drawer 50 | sed '0,/^run cat/s//run false/' > drawer
+sed -n '/^converter/,$p' drawer | sed 's/^converter c/converter spare/; s/^cost 1/cost 2/' > spares
+cat spares >> drawer
+if "$PROGRAM" --drawer drawer --into none --from f0 --to f50 short 2> stderr; then exit 1; fi
+[ "$(grep -c ' failed after ' stderr)" = 6 ]
+grep -qx 'readable: short: no route from f0 to f50 without c50, spare50' stderr
+
+long_drawer 50 > drawer
 yes 'A widget of 5 µm, as in § 112.' | head -n 6000000 > long
 "$PROGRAM" --drawer drawer --into out --from f0 --to f3 long > /dev/null
 cmp long out/long.f3
