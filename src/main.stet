@@ -94,6 +94,11 @@ claim before conversion.convert(document, request, tools, _, _, _) {
   is_as_asked(request, tools.converters) and request.from == document.format
 }
 
+// The permissions that its result is held to are this document's, and not an earlier one's.
+claim before conversion.convert(document, _, _, _, _, _) {
+  last original.examine returned examined and examined.mode == document.mode
+}
+
 // Why nothing can be done for any of the files.
 type BadSetup { message: Text }
 

@@ -1,5 +1,6 @@
 #!/bin/sh
-# Checks the permissions of what the built program, $PROGRAM, delivers. It starts in an empty folder.
+# Checks the permissions of what the built program, $PROGRAM, delivers. It starts in an empty
+# folder.
 set -eu
 
 cat > drawer <<'END'
@@ -15,7 +16,7 @@ converter plain
   run tail -n +2
 END
 
-# Takes a umask, the document's mode, the mode that's expected, the file to convert, and any options.
+# Takes a umask, the document's mode, the expected mode, the file to convert, and any options.
 expect_mode() {
   mask=$1 mode=$2 expected=$3 file=$4
   shift 4
