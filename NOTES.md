@@ -13,6 +13,10 @@ None.
 6. None of my files is overwritten, and a result is whole or absent.
 7. No converter's result is larger than `--max-output`, or cut short to fit it.
 8. No result, note or draft gives group or others a permission that its document doesn't.
+9. No converter is given the path of my document itself, or an input file that's incomplete or has
+   failed its check.
+10. Nobody else can read a working file, and none outlasts a run that isn't killed.
+11. Clearing up removes nothing else, even where a converter has left a link.
 
 ## Other rules
 - What a converter loses counts only through `--keep`, and to break a tie. At equal cost, the route
@@ -29,14 +33,26 @@ None.
   rest.
 - A converter's time runs only while it's the earliest in its chain that's still running and isn't
   blocked by the next. One that's stopped gets up to 2 s between SIGTERM and SIGKILL, and so do the
-  processes that it started.
+  processes that it started. That's cut to about half a second if its output folder is over the
+  limit, since it would go on filling the disk.
 - A converter that passes `--max-output` is said to have done so however it then ends, unless its
   time had already run out or its output was already bad. What it writes to standard error isn't
   counted. The option's value has to fit in 63 bits.
+- An output folder's files count by their stated size, even if they're sparse, and one with two
+  names counts once. The folder is measured four times a second and at the end, so a file that
+  comes and goes in between isn't counted. Being over the limit comes before any other fault in it.
+- The converter after one with `{out}` or `{outdir}` starts only once that output has passed its
+  check, even if it reads standard input.
+- The ending of an output file's name is matched in its exact case. An output file is read even if
+  its converter took away its read permission, unless it's a hard link to another file. Then my
+  document fails.
 - A converter that exits with 0 early doesn't excuse the ones before it, which still have to finish
   well.
 - If this program runs out of disk, memory, processes or descriptors, the file fails. That's no
-  reason to take a lossier route.
+  reason to take a lossier route. Nor is a converter that fails to write its output file, if the
+  disk is still full when it has ended and it wasn't over the limit.
+- If a converter's working files can't be removed, my document fails. If a killed run's can't, I'm
+  told, and the run goes on. Another user's are left for that user's next run.
 - If the result's name is taken, the file fails, even if an earlier run made that result. So of two
   files with the same name, only the first is delivered to one folder. It fails too if another
   program takes the result's name or the note's during the run.
