@@ -3,6 +3,7 @@
 import codec
 import shlex
 import ./formats { Format, Opening }
+import ./placeholders { Placeholder }
 
 pub data Converter {
   name: Text,
@@ -132,7 +133,7 @@ fn Drawer.add_feature(edit self, section: Section) {
 
 fn Drawer.add_format(edit self, section: Section) {
   if @format(section.heading.value) is not none { fail section.declared_twice() }
-  section.allow_only(["begins", "is"])
+  section.allow_only(["begins", "is", "extension"])
 
   var format = Format { name: section.heading.value }
   for line in section.lines {
@@ -141,6 +142,16 @@ fn Drawer.add_format(edit self, section: Section) {
         else fail line.mistake("expected opening bytes, such as: ff \"WPC\" ?? 00")
 
       format.openings.push(opening)
+    } else if line.key == "extension" {
+      if format.extension is not none {
+        fail line.mistake("{format.name} already has an `extension` line")
+      }
+
+      if not is_name(line.value) {
+        fail line.mistake("expected one extension, made of letters, digits, - and _")
+      }
+
+      format.extension = line.value
     } else if line.value == "text" {
       format.is_text = true
     } else {
@@ -240,6 +251,16 @@ fn parse_command(line: Line) -> List<Text> {
     if byte is '|' | '&' | ';' | '<' | '>' and shlex.split(line.value[..at]) is not none {
       fail line.mistake("`{Char(byte)}` needs a shell, and commands are run without one")
     }
+  }
+
+  for placeholder in Placeholder.all {
+    if placeholder.is_in(words[..1]) {
+      fail line.mistake("`{placeholder.text}` can't be in the program's name")
+    }
+  }
+
+  if Placeholder.output.is_in(words) and Placeholder.output_folder.is_in(words) {
+    fail line.mistake("a command can't have both `\{out}` and `\{outdir}`")
   }
 
   words

@@ -79,6 +79,25 @@ test "an opening has at least one exact byte" {
   expect mistake_with(16, "is binary") == "16: expected `is text`"
 }
 
+test "a format's extension is its name, unless one line gives another" {
+  drawer = parse("format word\nextension doc\nformat txt")
+  expect drawer.formats.map(format => format.file_extension()) == ["doc", "txt"]
+  expect mistake_with(13, "extension " + each("", ".doc", "tar.gz", "a b", "../x"))
+    == "13: expected one extension, made of letters, digits, - and _"
+  expect mistake_with(13, "extension rtf\nextension rtf")
+    == "14: rtf already has an `extension` line"
+  expect mistake_with(8, "extension rtf") == "8: a converter has no `extension`"
+}
+
+test "placeholders are for arguments, and a converter has one kind of output" {
+  mark = each(`{in}`, `{out}`, `{outdir}`)
+  expect mistake_with(7, each("run {mark}", "run './{mark}/x' a"))
+    == "7: `{mark}` can't be in the program's name"
+  expect mistake_with(7, "run \{x} {mark} '-o={mark}' \{in}") == "no mistake"
+  expect mistake_with(7, each(`run convert {in} {out} {outdir}`, `run x '{outdir}:{out}'`))
+    == "7: a command can't have both `\{out}` and `\{outdir}`"
+}
+
 test "a command isn't a shell line" {
   expect mistake_with(7, "run a | b") == "7: `|` needs a shell, and commands are run without one"
   expect mistake_with(7, "run a 'b") == "7: a quote is left open"

@@ -7,7 +7,11 @@ pub data Format {
   name: Text,
   openings: List<Opening> = [],  // A file has to begin with one of these, if there are any.
   is_text: Bool = false,
+  extension: Text? = none,
 }
+
+// What a converter's working files in this format end with, after a period.
+pub fn Format.file_extension(self) -> Str { @extension else @name }
 
 // How many bytes it takes to tell whether a file begins as this format does.
 pub fn Format.opening_size(self) -> Size {
