@@ -1,0 +1,89 @@
+// A hidden, private folder inside the results folder, for converters that work on files.
+import codec
+import file_details
+import file_trees
+import io
+import tasks
+import unix { FileControl }
+import ./placeholders { Paths }
+
+const name_prefix = ".readable-work-"
+const random_bytes = 16
+
+// Converters are only told of these two, so one that opens up its folder is still inside ours.
+const input_folder = "in"
+const output_folder = "out"
+
+pub unique type WorkingFolder {
+  pub readonly paths: Paths,
+  results: io.Folder,
+  name: Text,
+  folder: io.Folder,
+  input_name: Text,
+}
+
+// The disk ignores permissions, and lets others in.
+pub data NotPrivate {}
+
+pub fn create(results_path: Path, input_extension: Str, output_extension: Str) -> WorkingFolder {
+  claim before io.Folder.make_folders(_, _, mode, _) { mode == 0o700 }
+  claim if succeeds {
+    any file_details.metadata_of returned metadata { (metadata.mode & 0o077) == 0 }
+  }
+
+  results = io.Folder.open_to_edit(results_path)
+  name = name_prefix + codec.hex(Random.bytes(random_bytes))
+  top = "{io.real_path(results_path).trim_suffix("/")}/{name}"
+  input_name = "{input_folder}/input.{input_extension}"
+  paths = Paths {
+    input: "{top}/{input_name}",
+    output: "{top}/{output_folder}/output.{output_extension}",
+    output_folder: "{top}/{output_folder}",
+  }
+
+  folder = make_private(results, name) catch e {
+    remove_all(results, name) catch _ {}  // It has no files yet, and `e` is the one to report.
+    fail e
+  }
+
+  WorkingFolder { paths, results, name, folder, input_name }
+}
+
+fn make_private(results: io.Folder, name: Str) -> io.Folder {
+  results.make_folders(name, mode: 0o700, durable: false)
+  folder = results.subfolder(name)
+  if (file_details.metadata_of(folder).mode & 0o077) != 0 { fail NotPrivate {} }
+
+  for inner in [input_folder, output_folder] {
+    folder.make_folders(inner, mode: 0o700, durable: false)
+  }
+
+  folder
+}
+
+// Makes the input file, as a copy of all of `source`.
+pub fn WorkingFolder.write_input(self, source: io.File) {
+  input = @folder.create_new(@input_name, replacing: none, mode: 0o600)
+  source.read_with(chunk => input.add(chunk))
+}
+
+pub fn WorkingFolder.remove(self) { remove_all(@results, @name) }
+
+// Neither step follows a link. Only folders need their permissions back, and a file's mustn't be
+// changed, since it may be a hard link to one of the user's.
+fn remove_all(results: io.Folder, name: Str) {
+  tasks.uncanceled(forever, () => {
+    results.remove_tree(name) catch io.Error { reason: :denied, .. } {
+      file_details.set_metadata(results, name, mode: 0o700)
+      file_trees.walk_in(results.subfolder(name), entry => {
+        if entry.event is :found(:folder) {
+          _ = FileControl.chmod_in(entry.folder, entry.name, 0o700)
+        }
+
+        :enter
+      })
+
+      results.remove_tree(name)
+    }
+  })
+}
