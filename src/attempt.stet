@@ -5,6 +5,7 @@ import io
 import ./drawer { Converter, Drawer }
 import ./endings { Blame, Ending }
 import ./inspection { Flaw, Inspector }
+import ./legs
 import ./original { Original }
 import ./pipeline { Conditions, StageReport }
 import ./routes { Route }
@@ -33,8 +34,7 @@ pub data BadOriginal { flaw: Flaw }
 
 spec fn is_first_to_fail(breakdown: Breakdown, route: [Converter], reports: [StageReport]) -> Bool {
   stage = breakdown.earlier.size
-  stage < route.size
-    and reports.size == route.size
+  stage < reports.size <= route.size
     and breakdown.earlier == route[..stage]
     and breakdown.converter == route[stage]
     and breakdown.status == reports[stage].ending.status
@@ -54,11 +54,11 @@ pub fn run(
   claim if succeeds and result is :finished(product) { product.route == route }
 
   // A product is what this route wrote from this document, and has the pipeline's own records.
-  claim pipeline.run.calls.size <= 1
+  claim legs.run.calls.size <= 1
   claim if succeeds and result is :finished(product) {
-    any pipeline.run(chain, _, source, output, _) returned reports {
+    any legs.run(chain, source, _, _, output, _) returned reports {
       chain == route
-        and identical(source, document.path)
+        and identical(source.path, document.path)
         and identical(output, product.output)
         and product.stage_endings == reports.map(report => report.ending)
     }
@@ -66,7 +66,7 @@ pub fn run(
 
   // The converter that's named is the first that didn't go well.
   claim if succeeds and result is :broke_down(breakdown) {
-    any pipeline.run(chain) returned reports {
+    any legs.run(chain) returned reports {
       chain == route and is_first_to_fail(breakdown, route, reports)
     }
   }
@@ -82,14 +82,14 @@ pub fn run(
 
   // There's no verdict until the document is known not to have changed meanwhile.
   claim if succeeds {
-    after pipeline.run returned _ { Original.check_unchanged returned _ }
+    after legs.run returned _ { Original.check_unchanged returned _ }
   }
 
   claim if succeeds and route.is_empty() { copy_checked returned _ }
 
   output = file_changes.create_unnamed(scratch)
   if route.is_empty() { copy_checked(document, tools, output) }
-  reports = pipeline.run(route, tools, document.path, output, conditions)
+  reports = legs.run(route, document, tools, scratch, output, conditions)
   document.check_unchanged()
 
   stage_endings = reports.map(report => report.ending)

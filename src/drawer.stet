@@ -14,6 +14,8 @@ pub data Converter {
   command: List<Text>,  // The program, and then its arguments.
 }
 
+pub fn Converter.reads_file(self) -> Bool { Placeholder.input.is_in(@command) }
+
 // Every format and feature that a converter names is declared, so a misspelled loss can't get past
 // a user who requires that feature.
 pub type Drawer {

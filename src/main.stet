@@ -16,6 +16,7 @@ import ./original { Unidentified }
 import ./pipeline { Conditions }
 import ./routes { Request }
 import ./wording
+import ./working_folder { NotPrivate }
 
 // Converts each FILE by the least lossy chain of the drawer's converters.
 data Options {
@@ -54,28 +55,34 @@ spec fn keeps_what_was_asked(route: [Converter]) -> Bool {
 }
 
 // No chain is run, and no route is shown, that loses a feature that any --keep names.
-claim before pipeline.run(route, _, _, _, _) { keeps_what_was_asked(route) }
+claim before pipeline.run(route, _, _, _, _, _) { keeps_what_was_asked(route) }
 claim before wording.route_summary(_, _, route) { keeps_what_was_asked(route) }
 claim never uses programs except [pipeline.run]
 
 // Every chain is held to the limit that --max-output gives.
-claim before pipeline.run(_, _, _, _, conditions) {
+claim before pipeline.run(_, _, _, _, conditions, _) {
   any cli.read<Options> returned options { conditions.max_output == options.max_output }
 }
 
-// Outside a delivery, it only makes the output folder and writes to files that have no name.
+// Outside a delivery and a working folder, it only makes the output folder and writes to files that
+// have no name.
 claim never uses files except [
   files.read,
   io.Folder.open_or_create,
   file_changes.create_unnamed,
   io.File.add,
   delivery.deliver,
+  working_folder.create,
+  working_folder.WorkingFolder.write_input,
+  working_folder.WorkingFolder.remove,
   exec.start,
 ]
 
 // Starting a converter can open files for it, but just to read.
 claim before exec.start(_, streams) {
-  streams.input is :pipe | :file(_, :read) and streams.output is :pipe and streams.error is :pipe
+  streams.input is :pipe | :discard | :file(_, :read)
+    and streams.output is :pipe
+    and streams.error is :pipe
 }
 
 // Whether this is just what the command line asks for, of a drawer and a document that were read.
@@ -181,6 +188,7 @@ fn handle_files(tools: Drawer, options: Options) -> u8 {
         Unidentified(:unknown) => "it begins like no format in the drawer, so name one with --from"
         Unidentified(:ambiguous(names)) => "it could be {names.join(" or ")}, so choose with --from"
         BadOriginal(bad) => "it should already be {options.to}, but {bad.flaw.description()}"
+        NotPrivate(_) => "the results folder's disk would let others read the working files"
         NoRoute(failure) => wording.why_no_route(tools.converters, failure.request)
       }
 

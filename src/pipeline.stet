@@ -1,4 +1,4 @@
-// Runs a route's converters at the same time, joined by pipes. Each pipe passes through this
+// Runs a leg's converters at the same time, joined by pipes. Each pipe passes through this
 // program, which checks what flows in it.
 import children { Children }
 import exec
@@ -9,6 +9,7 @@ import unix { FileInfo }
 import ./drawer { Converter, Drawer }
 import ./endings { Ending }
 import ./inspection { ByteLimit, Inspector }
+import ./working_folder { WorkingFolder }
 
 pub data Conditions {
   folder: Path,           // Where the converters run.
@@ -89,13 +90,15 @@ spec fn has_exited_cleanly(stage: Int) -> Bool {
 }
 
 // Feeds `source` through the route, adds the last stage's output to `output` whatever becomes of
-// the chain, and reports on each stage once they have all ended.
+// the chain, and reports on each stage once they have all ended. If the first converter reads a
+// file, that has to be in `work` already, and `source` isn't used.
 pub fn run(
   route: [Converter],
   tools: Drawer,
   source: Path,
   output: io.File,
   conditions: Conditions,
+  work: read WorkingFolder? = none,
 ) -> List<StageReport> {
   claim if succeeds { result.size == route.size }
 
@@ -127,7 +130,7 @@ pub fn run(
   // A command that can't be started, such as one with no name, has no words.
   claim before exec.start(command, _) {
     route.get(exec.start.calls.size) is some(link)
-      and (command.words().is_empty() or command.words() == link.command)
+      and (command.words().is_empty() or command.words() == command_line(link, work))
   }
 
   claim before Children<Int>.add(_, stage, _, _, _) { stage == exec.start.calls.size - 1 }
@@ -147,8 +150,15 @@ pub fn run(
     }
 
     // The first converter gets the file itself, so it can seek in it, or open /dev/stdin.
-    input: exec.Stdio = if index == 0 { :file(source, :read) } else { :pipe }
-    pipeline.start(link, tools, input, conditions)
+    input: exec.Stdio = if index > 0 {
+      :pipe
+    } else if link.reads_file() {
+      :discard
+    } else {
+      :file(source, :read)
+    }
+
+    pipeline.start(link, tools, input, conditions, work)
   }
 
   pipeline.run_to_end(output) catch e {
@@ -159,12 +169,18 @@ pub fn run(
   pipeline.stages.map(stage => stage.report())
 }
 
+fn command_line(link: Converter, work: read WorkingFolder?) -> List<Text> {
+  folder = work else return link.command
+  link.command.map(word => folder.paths.fill_in(word))
+}
+
 fn Pipeline.start(
   edit self,
   link: Converter,
   tools: Drawer,
   input: exec.Stdio,
   conditions: Conditions,
+  work: read WorkingFolder?,
 ) {
   options = exec.Start {
     input,
@@ -174,8 +190,9 @@ fn Pipeline.start(
     group: :tree(grace),
   }
 
+  words = command_line(link, work)
   FileInfo.forget_causes()
-  started = exec.start(exec.any_program(link.command[0], link.command[1..]), options)
+  started = exec.start(exec.any_program(words[0], words[1..]), options)
 
   // A machine that's short of processes or files is no reason to settle for a lossier route.
   if started is :failed(reason) and not is_converters_fault(reason) {
