@@ -16,6 +16,12 @@ pub data Converter {
 
 pub fn Converter.reads_file(self) -> Bool { Placeholder.input.is_in(@command) }
 
+pub fn Converter.picks_file_name(self) -> Bool { Placeholder.output_folder.is_in(@command) }
+
+pub fn Converter.writes_file(self) -> Bool {
+  Placeholder.output.is_in(@command) or @picks_file_name()
+}
+
 // Every format and feature that a converter names is declared, so a misspelled loss can't get past
 // a user who requires that feature.
 pub type Drawer {

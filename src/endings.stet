@@ -21,7 +21,8 @@ pub fn Ending.fault(self) -> Text? {
   if @flaw is some(flaw)
       and (@status is :exited(0) | :canceled
         or (flaw is :over_limit(_) and @status is not :timed_out)) {
-    return "its output {flaw.description()}"
+    subject = if flaw is :file_count(_) { "it" } else { "its output" }
+    return "{subject} {flaw.description()}"
   }
 
   match @status {

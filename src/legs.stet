@@ -34,7 +34,7 @@ pub fn run(
 
 fn first_leg(route: [Converter]) -> [Converter] {
   for index in 1..route.size {
-    if route[index].reads_file() { return route[..index] }
+    if route[index - 1].writes_file() or route[index].reads_file() { return route[..index] }
   }
 
   route
@@ -50,7 +50,7 @@ fn run_leg(
   output: io.File,
   conditions: Conditions,
 ) -> List<StageReport> {
-  if so_far is none and not leg.any(link => link.reads_file()) {
+  if so_far is none and not leg.any(link => link.reads_file() or link.writes_file()) {
     return pipeline.run(leg, tools, document.path, output, conditions)
   }
 
@@ -61,14 +61,16 @@ fn run_leg(
   )
 
   reports = {
+    var source = document.path
     if so_far is some(file) {
       work.write_input(file)
-    } else {
+      source = work.input_path
+    } else if leg[0].reads_file() {
       work.write_input(io.open(document.path))
       document.check_unchanged()  // Or the copy may be torn.
     }
 
-    pipeline.run(leg, tools, document.path, output, conditions, work)
+    pipeline.run(leg, tools, source, output, conditions, work)
   } catch e {
     work.remove()
     fail e

@@ -1,5 +1,6 @@
 // Runs the real main with fake converters that work on files. test/files.sh uses real ones.
 import exec { Script }
+import file_details
 import server/scenarios {
   CommandResult, main_host, read_file, run_command, start_command, wait, write_file,
 }
@@ -10,20 +11,43 @@ import ./main
 
 with scenarios
 
-// A converter's program is named for what it does, and its arguments say where.
-table Conduct      | fault: Str? {
-  works            | none
-  works_slowly     | none
-  spoils_its_input | none
-  fails_late       | "it exited with code 3"
-  writes_junk      | "its output has the wrong opening bytes"
-  hangs            | "it ran out of time"
+// A converter's program is named for what it does. Link.fault has the faults that depend on where
+// its output goes.
+table Conduct        | fault: Str? {
+  works              | none
+  works_slowly       | none
+  spoils_its_input   | none
+  locks_its_output   | none
+  writes_nothing     | none
+  removes_its_folder | none
+  writes_two         | none
+  writes_a_link      | none
+  writes_a_folder    | none
+  fails_late         | "it exited with code 3"
+  writes_junk        | "its output has the wrong opening bytes"
+  hangs              | "it ran out of time"
 }
 
-data Link { conduct: Conduct = :works, reads_file: Bool = false }
+table Outlet | argument: Str {
+  stream     | ""
+  file       | `--out={out}`
+  folder     | `--outdir={outdir}`
+}
+
+data Link { conduct: Conduct = :works, reads_file: Bool = false, outlet: Outlet = :stream }
 
 fn Link.command(self, number: Int) -> Text {
-  "{@conduct.name} {number}" + if @reads_file { ` --in={in}` } else { "" }
+  "{@conduct.name} {number} {@outlet.argument}" + if @reads_file { ` --in={in}` } else { "" }
+}
+
+fn Link.fault(self) -> Str? {
+  match (@conduct, @outlet) {
+    (:writes_nothing | :removes_its_folder, :stream) => "its output is empty"
+    (:writes_nothing | :removes_its_folder, _) => "it wrote no output file"
+    (:writes_two, :folder) => "it wrote 2 output files"
+    (:writes_a_link | :writes_a_folder, :file | :folder) => "its output isn't a regular file"
+    else => @conduct.fault
+  }
 }
 
 fn path_after(prefix: Str) -> Path? {
@@ -43,11 +67,44 @@ fn act(conduct: Conduct) -> u8 {
 
   if conduct is :works_slowly { _ = tasks.sleep(40s) }
   if conduct is :hangs { _ = tasks.sleep(1h) }
-  io.write_stdout(if conduct is :writes_junk { "junk" } else { "{text} {number}" })
+  output = if conduct is :writes_junk { "junk" } else { "{text} {number}" }
+  extension = if number == last_number() { "txt" } else { "f{number + 1}" }
+  if path_after("--out=") is some(path) {
+    (folder, name) = path.display().cut_last('/')
+    write_files(conduct, system.any_path(folder), name else "", output)
+  } else if path_after("--outdir=") is some(folder) {
+    write_files(conduct, folder, "my own.{extension}", output)
+  } else if conduct is not :writes_nothing | :removes_its_folder {
+    io.write_stdout(output)
+  }
+
   if conduct is not :fails_late { return 0 }
 
   _ = tasks.sleep(5s)
   3
+}
+
+fn last_number() -> Int { io.read_text("drawer").count("converter") - 1 }
+
+fn write_files(conduct: Conduct, folder: Path, name: Str, output: Str) {
+  io.write_stdout("DOC is being converted")
+  io.make_folders("{folder}/art")
+  io.save("{folder}/art/{name}", "DOC")
+  io.save("{folder}/{name}.log", "DOC")
+  match conduct {
+    :writes_nothing => {}
+    :removes_its_folder => io.remove_tree(folder)
+    :writes_a_link => file_details.make_symlink("/here/doc", "{folder}/{name}")
+    :writes_a_folder => io.make_folders("{folder}/{name}")
+    else => io.save("{folder}/{name}", output)
+  }
+
+  if conduct is :writes_two { io.save("{folder}/.second {name}", output) }
+  if conduct is :locks_its_output {
+    file_details.chmod("{folder}/{name}", 0)
+    file_details.chmod("{folder}/art", 0)
+    file_details.chmod(folder, 0)
+  }
 }
 
 fn run_converter(program: Str) -> u8 {
@@ -73,11 +130,8 @@ fn output_names() -> List<Text> {
   main_host().run_function(() => io.list_names("out") catch _ { panic("the folder is there") })
 }
 
-type Links = List<Link> where 1 <= it.size <= 4
-
-test "in any mix of files and pipes, the first to fail is named, and no working file is left" (
-  links: Links,
-) {
+// The first converter to fail is named, or else the result is right. No working file is left.
+fn expect_fair_outcome(links: [Link]) {
   with_chain(links, () => {
     result = run_command(command)
     expect read_file("doc") == "DOC"
@@ -89,7 +143,7 @@ test "in any mix of files and pipes, the first to fail is named, and no working 
       expect read_file("seen/{number}") == seen
 
       expected += " {number}"
-      if failure is none and link.conduct.fault is some(fault) {
+      if failure is none and link.fault() is some(fault) {
         earlier = List.filled_by(number, index => "c{index}").join(", ")
         failure = "c{number} failed{if number == 0 { "" } else { " after {earlier}" }}: {fault}"
       }
@@ -103,6 +157,27 @@ test "in any mix of files and pipes, the first to fail is named, and no working 
       expect output_names() == ["doc.txt", "doc.txt.note"]
     }
   })
+}
+
+type Links = List<Link> where 1 <= it.size <= 4
+
+test "converters may do anything, in any mix of files and pipes" (links: Links) {
+  expect_fair_outcome(links)
+}
+
+// In a chain that's drawn freely, the first converter usually fails.
+test "one converter may do anything, among any others that work" (
+  shapes: [(Bool, Outlet); 3],
+  conduct: Conduct,
+  position: u8,
+) {
+  var links = shapes.map(((reads_file, outlet)) => Link { reads_file, outlet })
+  links[position % 3].conduct = conduct
+  expect_fair_outcome(links)
+}
+
+test "every conduct is judged, wherever its output goes" {
+  expect_fair_outcome([Link { conduct: each(Conduct.all), outlet: each(Outlet.all) }, Link {}])
 }
 
 test "waiting for an input file doesn't use up a converter's time" {
@@ -151,9 +226,9 @@ test "a document that's rewritten as it's copied is never seen in part" {
 }
 
 test "wherever a signal lands, no working file is left" {
-  with_chain([Link { reads_file: true }, Link { reads_file: true }], () => {
+  with_chain([Link { reads_file: true, outlet: :file }, Link {}], () => {
     write_file("out/mine", "")
-    operation = each(1..=200)
+    operation = each(1..=260)
     process = start_command(command)
     (_, was_signaled) = sim.pause_at_file_operation(
       operation,
@@ -162,7 +237,7 @@ test "wherever a signal lands, no working file is left" {
       _ => process.signal(:int),
     )
 
-    if operation == 200 { expect was_signaled is none }  // So no operation was left out.
+    if operation == 260 { expect was_signaled is none }  // So no operation was left out.
     expect not output_names().any(name => name.starts_with(".readable"))
     expect not process.stderr().contains("failed")
   })

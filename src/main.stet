@@ -74,6 +74,7 @@ claim never uses files except [
   delivery.deliver,
   working_folder.create,
   working_folder.WorkingFolder.write_input,
+  working_folder.WorkingFolder.open_output,
   working_folder.WorkingFolder.remove,
   exec.start,
 ]
@@ -81,7 +82,7 @@ claim never uses files except [
 // Starting a converter can open files for it, but just to read.
 claim before exec.start(_, streams) {
   streams.input is :pipe | :discard | :file(_, :read)
-    and streams.output is :pipe
+    and streams.output is :pipe | :discard
     and streams.error is :pipe
 }
 

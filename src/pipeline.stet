@@ -31,6 +31,7 @@ const grace = 2s
 
 type Stage {
   inspector: Inspector,
+  writes_file: Bool,           // Its inspector then sees nothing until it has exited cleanly.
   backlog: List<u8> = [],      // Its output that the next stage hasn't taken yet.
   is_held_back: Bool = false,  // The next stage's input is full, so this one isn't being read.
   time_used: Duration = 0s,
@@ -59,8 +60,27 @@ fn Stage.write_backlog(edit self, output: io.File) {
 // The flaw is the inspector's own, and isn't kept anywhere else, so it can't be lost on the way.
 fn Stage.ending(self) -> Ending? {
   exit = try @exit
-  flaw = if exit.status is :exited(0) { @inspector.flaw_at_end() } else { @inspector.flaw }
+  is_at_end = exit.status is :exited(0) and (exit.complete or not @writes_file)
+  flaw = if is_at_end { @inspector.flaw_at_end() } else { @inspector.flaw }
   Ending { status: exit.status, has_all_output: exit.complete, flaw }
+}
+
+// Checks the file that the stage wrote as if it were a stream, and adds it to `output`.
+fn Stage.collect_file(edit self, link: Converter, work: WorkingFolder, output: io.File) {
+  exit = @exit else panic("every process has ended")
+  if exit.status is not :exited(0) or not exit.complete { return }
+
+  match work.open_output(link.picks_file_name()) {
+    :flawed(flaw) => @inspector.reject(flaw)
+    :found(file) => {
+      var at: Size = 0
+      while file.next_at(edit at) is some(chunk) {
+        if @inspector.add(chunk) is not none { return }
+        @backlog.extend(chunk)
+        @write_backlog(output)
+      }
+    }
+  }
 }
 
 fn Stage.has_ended_well(self) -> Bool { @ending() is some(ending) and ending.fault() is none }
@@ -90,8 +110,9 @@ spec fn has_exited_cleanly(stage: Int) -> Bool {
 }
 
 // Feeds `source` through the route, adds the last stage's output to `output` whatever becomes of
-// the chain, and reports on each stage once they have all ended. If the first converter reads a
-// file, that has to be in `work` already, and `source` isn't used.
+// the chain, and reports on each stage once they have all ended. Only the first converter may
+// read a file, which has to be in `work` already, and then `source` isn't used. Only the last may
+// write one.
 pub fn run(
   route: [Converter],
   tools: Drawer,
@@ -166,6 +187,11 @@ pub fn run(
     fail e
   }
 
+  if route.last() is some(link) and link.writes_file() {
+    folder = work else panic("a converter that writes a file has a working folder")
+    pipeline.stages[route.size - 1].collect_file(link, folder, output)
+  }
+
   pipeline.stages.map(stage => stage.report())
 }
 
@@ -184,7 +210,7 @@ fn Pipeline.start(
 ) {
   options = exec.Start {
     input,
-    output: :pipe,
+    output: if link.writes_file() { :discard } else { :pipe },
     error: :pipe,
     folder: conditions.folder,
     group: :tree(grace),
@@ -204,7 +230,10 @@ fn Pipeline.start(
   }
 
   format = tools.format(link.to) else panic("the drawer declares each converter's formats")
-  @stages.push(Stage { inspector: Inspector(format, conditions.max_output) })
+  @stages.push(Stage {
+    inspector: Inspector(format, conditions.max_output),
+    writes_file: link.writes_file(),
+  })
 }
 
 // Judges the start that has just failed. Two of the reasons could mean either, so the system's own

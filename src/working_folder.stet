@@ -4,7 +4,8 @@ import file_details
 import file_trees
 import io
 import tasks
-import unix { FileControl }
+import unix { FileControl, Metadata }
+import ./inspection { Flaw }
 import ./placeholders { Paths }
 
 const name_prefix = ".readable-work-"
@@ -16,10 +17,12 @@ const output_folder = "out"
 
 pub unique type WorkingFolder {
   pub readonly paths: Paths,
+  pub readonly input_path: Path,
   results: io.Folder,
   name: Text,
   folder: io.Folder,
   input_name: Text,
+  output_extension: Text,
 }
 
 // The disk ignores permissions, and lets others in.
@@ -46,7 +49,8 @@ pub fn create(results_path: Path, input_extension: Str, output_extension: Str) -
     fail e
   }
 
-  WorkingFolder { paths, results, name, folder, input_name }
+  input_path: Path = "{results_path}/{name}/{input_folder}/input.{input_extension}"
+  WorkingFolder { paths, input_path, results, name, folder, input_name, output_extension }
 }
 
 fn make_private(results: io.Folder, name: Str) -> io.Folder {
@@ -66,6 +70,40 @@ pub fn WorkingFolder.write_input(self, source: io.File) {
   input = @folder.create_new(@input_name, replacing: none, mode: 0o600)
   source.read_with(chunk => input.add(chunk))
 }
+
+pub type Output = found(io.File) | flawed(Flaw)
+
+// Opens the file that a converter has written, whose name may have been its own choice.
+pub fn WorkingFolder.open_output(self, has_any_name: Bool) -> Output {
+  folder = @open_output_folder() else return :flawed(:file_count(0))
+  ending = ".{@output_extension}"
+  names = folder.list_names()
+    .filter(name => if has_any_name { name.ends_with(ending) } else { name == "output{ending}" })
+
+  [name] = names else return :flawed(:file_count(names.size))
+  metadata = file_details.metadata_in(folder, name) else return :flawed(:file_count(0))
+  if metadata.kind is not :file { return :flawed(:not_regular_file) }
+
+  // A file with another name may be one of the user's, whose mode has to stay.
+  if (metadata.mode & 0o400) == 0 and metadata.links == 1 {
+    file_details.set_metadata(folder, name, mode: 0o400)
+  }
+
+  :found(folder.open(name))
+}
+
+// It's none if the converter has removed the folder, or put something else in its place.
+fn WorkingFolder.open_output_folder(self) -> io.Folder? {
+  metadata = try file_details.metadata_in(@folder, output_folder)
+  if metadata.kind is not :folder { return none }
+  if not can_look_in(metadata) {
+    file_details.set_metadata(@folder, output_folder, mode: 0o700)
+  }
+
+  @folder.subfolder(output_folder)
+}
+
+fn can_look_in(folder: Metadata) -> Bool { (folder.mode & 0o500) == 0o500 }
 
 pub fn WorkingFolder.remove(self) { remove_all(@results, @name) }
 
