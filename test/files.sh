@@ -1,0 +1,226 @@
+#!/bin/sh
+# Runs the built program, $PROGRAM, with real converters that work on files. It starts in an empty
+# folder.
+set -eu
+
+die() { echo "$case: $*"; cat stdout stderr; exit 1; }
+
+# Begins a case in a folder of its own, with a drawer that has no converters yet.
+begin() {
+  case=$1 into=out
+  cd "$(mktemp -d "$top/case.XXXXXX")"
+  printf 'WP\nA widget.\n' > doc
+  cat > drawer <<'END'
+feature pages
+format txt
+  is text
+format wp
+  begins "WP"
+format html
+  begins "<html>"
+END
+}
+
+top=$PWD
+
+converter() { printf 'converter %s\nfrom %s\nto %s\ncost %s\nloses %s\nrun %s\n' "$@" >> drawer; }
+
+expect_no_working_files() {
+  if ls -A "$into" 2> /dev/null | grep -a '^\.'; then die 'working files were left'; fi
+}
+
+expect_exit() {
+  expected_code=$1
+  shift
+  code=0
+  echo 'not for converters' |
+    "$PROGRAM" --drawer drawer --into "$into" "$@" > stdout 2> stderr || code=$?
+  [ "$code" = "$expected_code" ] || die "expected exit code $expected_code, but got $code"
+  expect_no_working_files
+}
+
+# Checks that it converts doc, and prints just what's on standard input.
+expect_run() {
+  expect_exit 0 doc "$@"
+  diff - stdout || die 'standard output is wrong'
+  [ "$(cat "$into/doc.txt")" = "${result:-A widget.}" ] || die 'the result is wrong'
+  [ "$(cat doc)" = "$(printf 'WP\nA widget.')" ] || die 'the document was changed'
+}
+
+# Checks how a lone converter fails.
+expect_fault() {
+  fault=$1
+  shift
+  expect_exit 1 doc "$@"
+  grep -qxF "readable: doc: only failed: $fault" stderr || die "expected '$fault'"
+}
+
+begin "an input file has its format's extension, and standard input is empty"
+echo '  extension htm' >> drawer
+converter up wp html 1 nothing "sed 's/^WP/<html>/'"
+converter strip html txt 2 pages 'sh strip.sh {in}'
+cat > strip.sh <<'END'
+case $1 in /*/input.htm) ;; *) exit 3 ;; esac
+[ -f "$1" ] || exit 4
+[ -z "$(cat)" ] || exit 5
+grep widget "$1"
+END
+expect_run <<'END'
+File: doc
+Route: wp to txt, at a cost of 3
+  1. up (wp to html) loses nothing
+  2. strip (html to txt) loses pages
+Lost: pages
+Delivered: out/doc.txt
+
+END
+
+begin "a path isn't split or searched, and other braces are left alone"
+into='Smith v Jones {out}'
+printf 'format clean\n  begins "<html>"\n' >> drawer
+converter up wp html 1 nothing 'sh up.sh "{out}"'
+converter copy html clean 1 nothing 'dd if={in} of={out}'
+converter strip clean txt 1 nothing "awk '/widget/ {print}'"
+cat > up.sh <<'END'
+echo Converting...
+case $1 in /*/output.html) ;; *) exit 3 ;; esac
+[ ! -e "$1" ] || exit 4
+sed "s/^WP/<html>/" > "$1"
+END
+expect_run <<'END'
+File: doc
+Route: wp to txt, at a cost of 3
+  1. up (wp to html) loses nothing
+  2. copy (html to clean) loses nothing
+  3. strip (clean to txt) loses nothing
+Lost: nothing
+Delivered: Smith v Jones {out}/doc.txt
+
+END
+
+# A results folder may have any name, and be reached through a link.
+mkdir "$(printf -- './-caf\351')"
+ln -s -- "$(printf -- '-caf\351')" link
+into=link
+expect_exit 0 doc
+
+begin 'each way to get an output file wrong'
+converter chatty wp txt 1 nothing 'echo Wrote {out}'
+converter split wp txt 2 nothing \
+  "sh -c 'echo one > \"\$1/1.txt\"; echo two > \"\$1/2.txt\"' sh {outdir}"
+converter linker wp txt 3 nothing 'ln -s {in} {out}'
+converter hollow wp txt 4 nothing 'touch {out}'
+converter quitter wp txt 5 nothing "sh -c 'exit 7' sh {out}"
+converter office wp txt 6 pages \
+  "sh -c 'tail -n +2 \"\$1\" > \"\$2/input.txt\"; echo picture > \"\$2/figure.png\"' sh {in} {outdir}"
+expect_run <<'END'
+File: doc
+Route: wp to txt, at a cost of 6
+  1. office (wp to txt) loses pages
+Lost: pages
+Planned around: chatty failed: it wrote no output file
+Planned around: split failed: it wrote 2 output files
+Planned around: linker failed: its output isn't a regular file
+Planned around: hollow failed: its output is empty
+Planned around: quitter failed: it exited with code 7
+Delivered: out/doc.txt
+
+END
+
+begin 'a converter may change or remove its copy'
+converter spoil wp txt 1 nothing "sh -c 'echo junk > \"\$1\"; exit 1' sh {in}"
+converter move wp txt 2 nothing "sh -c 'grep -q widget \"\$1\" && mv \"\$1\" \"\$2\"' sh {in} {out}"
+(result=$(cat doc) && expect_run) <<'END'
+File: doc
+Route: wp to txt, at a cost of 2
+  1. move (wp to txt) loses nothing
+Lost: nothing
+Planned around: spoil failed: it exited with code 1
+Delivered: out/doc.txt
+
+END
+
+begin "a converter with an input file isn't started after a late failure"
+converter late wp html 1 nothing "sh -c 'sed \"s/^WP/<html>/\"; sleep 1; exit 3'"
+converter strip html txt 1 nothing "sh -c 'touch started; tail -n +2 \"\$1\"' sh {in}"
+converter plain wp txt 9 pages "sh -c 'test ! -e started && tail -n +2'"
+expect_run <<'END'
+File: doc
+Route: wp to txt, at a cost of 9
+  1. plain (wp to txt) loses pages
+Lost: pages
+Planned around: late failed: it exited with code 3
+Delivered: out/doc.txt
+
+END
+
+begin "an attempt's files are gone before the next, but not what they link to"
+converter messy wp txt 1 nothing 'sh messy.sh {outdir}'
+converter after wp txt 2 nothing 'sh after.sh'
+mkdir mine
+echo 'Dear Sirs' > mine/letter
+cat > messy.sh <<'END'
+mkdir "$1/cache"
+echo secret > "$1/cache/page"
+chmod 500 "$1/cache"
+ln -s "$PWD/mine" "$1/link"
+echo "$1/cache" > seen
+exit 1
+END
+cat > after.sh <<'END'
+[ -s seen ] || exit 3
+[ ! -e "$(cat seen)" ] || exit 4
+[ -f mine/letter ] || exit 5
+tail -n +2
+END
+expect_run <<'END'
+File: doc
+Route: wp to txt, at a cost of 2
+  1. after (wp to txt) loses nothing
+Lost: nothing
+Planned around: messy failed: it exited with code 1
+Delivered: out/doc.txt
+
+END
+
+begin 'two kinds of output are a mistake in the drawer'
+converter both wp txt 1 nothing 'convert {in} {out} {outdir}'
+expect_exit 2 doc
+[ ! -s stdout ] && grep -q 'drawer:13:' stderr || die 'the line was not named'
+
+# Begins a case whose one converter runs this script, with its input as $1 and its folder as $2.
+lone() {
+  begin "$1"
+  converter only wp txt 1 nothing 'sh only.sh {in} {outdir}'
+  printf '%s\n' "$2" > only.sh
+}
+
+lone "a named pipe isn't waited for" 'mkfifo "$2/a.txt"'
+expect_fault "its output isn't a regular file"
+
+lone 'a link in place of the folder is not followed' 'rmdir "$2"; ln -s "$PWD/mine" "$2"'
+mkdir mine
+echo 'Dear Sirs' > mine/letter.txt
+expect_fault 'it wrote no output file'
+[ -s mine/letter.txt ] || die 'my file was removed'
+
+lone 'work that ends within 2 s is waited for' '(sleep 0.5; tail -n +2 "$1" > "$2/a.txt") &'
+expect_exit 0 doc
+
+lone "work that's left running is the fault, and not the missing file" 'sleep 60 > /dev/null 2>&1 &'
+expect_fault 'it exited with part of its work still running'
+
+lone 'an output file is checked to its end' '{ seq 100000; printf "\247"; } > "$2/a.txt"'
+expect_fault "its output isn't UTF-8 text"
+
+lone 'a converter that opens up its folders is still inside a private one' \
+  'chmod -R a+rwx "${1%/*}" "$2"; stat -c %a "$2/.." > "$2/a.txt"'
+(umask 0 && expect_exit 0 doc)
+[ "$(cat out/doc.txt)" = 700 ] || die 'the working folder was open'
+
+begin 'an output that is a hard link to the document gives the next converter no way to it'
+echo 'format twin' >> drawer
+converter link wp twin 1 nothing 'ln doc {out}'
+converter spoil twin txt 1 nothing "sh -c 'echo junk | tee \"\$1\"' sh {in}"
+expect_exit 1 doc  # Its count of links has changed.
+grep -q widget doc || die 'the document was changed'
