@@ -33,13 +33,13 @@ None.
   rest.
 - A converter's time runs only while it's the earliest in its chain that's still running and isn't
   blocked by the next. One that's stopped gets up to 2 s between SIGTERM and SIGKILL, and so do the
-  processes that it started. That's cut to about half a second if its output folder is over the
+  processes that it started. That's cut to half a second at most if its output folder is over the
   limit, since it would go on filling the disk.
 - A converter that passes `--max-output` is said to have done so however it then ends, unless its
   time had already run out or its output was already bad. What it writes to standard error isn't
   counted. The option's value has to fit in 63 bits.
 - An output folder's files count by their stated size, even if they're sparse, and one with two
-  names counts once. The folder is measured four times a second and at the end, so a file that
+  names counts once. The folder is measured a few times a second and at the end, so a file that
   comes and goes in between isn't counted. Being over the limit comes before any other fault in it.
 - The converter after one with `{out}` or `{outdir}` starts only once that output has passed its
   check, even if it reads standard input.

@@ -13,19 +13,27 @@ with scenarios
 
 // A converter's program is named for what it does. Link.fault has the faults that depend on where
 // its output goes.
-table Conduct        | fault: Str? {
-  works              | none
-  works_slowly       | none
-  spoils_its_input   | none
-  locks_its_output   | none
-  writes_nothing     | none
-  removes_its_folder | none
-  writes_two         | none
-  writes_a_link      | none
-  writes_a_folder    | none
-  fails_late         | "it exited with code 3"
-  writes_junk        | "its output has the wrong opening bytes"
-  hangs              | "it ran out of time"
+table Conduct         | fault: Str? {
+  works               | none
+  works_slowly        | none
+  spoils_its_input    | none
+  locks_its_output    | none
+  writes_nothing      | none
+  removes_its_folder  | none
+  writes_two          | none
+  writes_a_link       | none
+  writes_a_folder     | none
+  fails_late          | "it exited with code 3"
+  fills_the_limit     | none
+  passes_the_limit    | "its output was over the limit of 1000 bytes"
+  passes_it_and_fails | "its output was over the limit of 1000 bytes"
+  passes_it_and_hangs | "its output was over the limit of 1000 bytes"
+  writes_junk         | "its output has the wrong opening bytes"
+  hangs               | "it ran out of time"
+}
+
+fn Conduct.passes_limit(self) -> Bool {
+  self is :passes_the_limit | :passes_it_and_fails | :passes_it_and_hangs
 }
 
 table Outlet | argument: Str {
@@ -76,8 +84,11 @@ fn act(conduct: Conduct) -> u8 {
     write_files(conduct, folder, "my own.{extension}", output)
   } else if conduct is not :writes_nothing | :removes_its_folder {
     io.write_stdout(output)
+    if conduct.passes_limit() { io.write_stdout(".".repeat(max_output + 1 - output.size)) }
   }
 
+  if conduct is :passes_it_and_fails { return 1 }
+  if conduct is :passes_it_and_hangs { _ = tasks.sleep(1h) }
   if conduct is not :fails_late { return 0 }
 
   _ = tasks.sleep(5s)
@@ -87,7 +98,7 @@ fn act(conduct: Conduct) -> u8 {
 fn last_number() -> Int { io.read_text("drawer").count("converter") - 1 }
 
 fn write_files(conduct: Conduct, folder: Path, name: Str, output: Str) {
-  io.write_stdout("DOC is being converted")
+  io.write_stdout("DOC is being converted\n".repeat(max_output))
   io.make_folders("{folder}/art")
   io.save("{folder}/art/{name}", "DOC")
   io.save("{folder}/{name}.log", "DOC")
@@ -97,6 +108,12 @@ fn write_files(conduct: Conduct, folder: Path, name: Str, output: Str) {
     :writes_a_link => file_details.make_symlink("/here/doc", "{folder}/{name}")
     :writes_a_folder => io.make_folders("{folder}/{name}")
     else => io.save("{folder}/{name}", output)
+  }
+
+  if conduct is :fills_the_limit or conduct.passes_limit() {
+    room = max_output - output.size - 2 * "DOC".size
+    io.save("{folder}/art/figure", ".".repeat(room + Int(conduct.passes_limit())))
+    file_details.chmod("{folder}/art", 0o300)
   }
 
   if conduct is :writes_two { io.save("{folder}/.second {name}", output) }
@@ -125,6 +142,7 @@ fn with_chain(links: [Link], scene: fn()) {
 }
 
 const command = "--drawer drawer --into out --from f0 --timeout 1m doc"
+const max_output = 1000
 
 fn output_names() -> List<Text> {
   main_host().run_function(() => io.list_names("out") catch _ { panic("the folder is there") })
@@ -133,7 +151,7 @@ fn output_names() -> List<Text> {
 // The first converter to fail is named, or else the result is right. No working file is left.
 fn expect_fair_outcome(links: [Link]) {
   with_chain(links, () => {
-    result = run_command(command)
+    result = run_command("{command} --max-output {max_output}")
     expect read_file("doc") == "DOC"
 
     var expected = "DOC", failure: Text? = none
@@ -183,6 +201,13 @@ test "every conduct is judged, wherever its output goes" {
 test "waiting for an input file doesn't use up a converter's time" {
   slow = Link { conduct: :works_slowly, reads_file: true }
   with_chain([slow, slow, slow], () => { expect run_command(command).exit_code == 0 })
+}
+
+test "the copy of the document has no limit" {
+  with_chain([Link { conduct: :writes_nothing, reads_file: true }], () => {
+    _ = run_command("{command} --max-output 1")
+    expect read_file("seen/0") == "DOC"
+  })
 }
 
 test "a plan creates nothing" {

@@ -75,6 +75,7 @@ claim never uses files except [
   working_folder.create,
   working_folder.WorkingFolder.write_input,
   working_folder.WorkingFolder.open_output,
+  working_folder.WorkingFolder.is_output_over,
   working_folder.WorkingFolder.remove,
   exec.start,
 ]

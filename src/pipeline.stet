@@ -1,7 +1,7 @@
 // Runs a leg's converters at the same time, joined by pipes. Each pipe passes through this
 // program, which checks what flows in it.
 import children { Children }
-import exec
+import exec { Exec }
 import io
 import system
 import tasks
@@ -65,10 +65,18 @@ fn Stage.ending(self) -> Ending? {
   Ending { status: exit.status, has_all_output: exit.complete, flaw }
 }
 
+// Holds all that's in the stage's output folder to the limit.
+fn Stage.measure_folder(edit self, work: WorkingFolder) {
+  if @inspector.flaw is none and @inspector.max_size is some(limit) and work.is_output_over(limit) {
+    @inspector.reject(:over_limit(limit))
+  }
+}
+
 // Checks the file that the stage wrote as if it were a stream, and adds it to `output`.
 fn Stage.collect_file(edit self, link: Converter, work: WorkingFolder, output: io.File) {
   exit = @exit else panic("every process has ended")
-  if exit.status is not :exited(0) or not exit.complete { return }
+  @measure_folder(work)
+  if exit.status is not :exited(0) or not exit.complete or @inspector.flaw is not none { return }
 
   match work.open_output(link.picks_file_name()) {
     :flawed(flaw) => @inspector.reject(flaw)
@@ -182,7 +190,7 @@ pub fn run(
     pipeline.start(link, tools, input, conditions, work)
   }
 
-  pipeline.run_to_end(output) catch e {
+  pipeline.run_to_end(output, work) catch e {
     pipeline.processes.stop_all()
     fail e
   }
@@ -262,7 +270,7 @@ spec fn is_up_to_date(stages: [Stage], at_start: [Stage]) -> Bool {
   }
 }
 
-fn Pipeline.run_to_end(edit self, output: io.File) {
+fn Pipeline.run_to_end(edit self, output: io.File, work: read WorkingFolder?) {
   proved require every stage in @stages { stage.is_new() }
   claim if succeeds { is_up_to_date(@stages, old @stages) }
 
@@ -271,6 +279,7 @@ fn Pipeline.run_to_end(edit self, output: io.File) {
     @stages.last() is none or @stages[@stages.size - 1].backlog.is_empty()
   }
 
+  var last_look = Clock.monotonic()
   while not @processes.is_empty() {
     invariant is_up_to_date(@stages, old @stages)
 
@@ -286,12 +295,34 @@ fn Pipeline.run_to_end(edit self, output: io.File) {
     edit last = @stages.last() else panic("there's a stage for each process")
     last.write_backlog(output)
 
+    // A round may take only microseconds, and the folder may hold many files.
+    if work is some(folder) and Clock.monotonic() - last_look >= tick {
+      @watch_folder(folder)
+      last_look = Clock.monotonic()
+    }
+
     // A much longer round means that this program was suspended or stuck on its disk, which isn't
     // the converter's doing.
     if holdup is some(index) {
       @charge(index, min(Clock.monotonic() - round_start, tick * 2))
     }
   }
+}
+
+// Stops a converter whose output folder is over the limit. Unlike a stream, its output can't be
+// dropped meanwhile, so it's killed if it's still running at the next look.
+fn Pipeline.watch_folder(edit self, work: WorkingFolder) {
+  index = @stages.size - 1
+  if not @stages[index].writes_file { return }
+  process = @processes.child(index) else return
+
+  if @stages[index].inspector.flaw is not none {
+    _ = Exec.signal(process, :kill, true)  // This fails if it has just ended.
+    return
+  }
+
+  @stages[index].measure_folder(work)
+  if @stages[index].inspector.flaw is not none { @stop_from(index) }
 }
 
 // Only the stage that the others are waiting for is charged, so a hang is never blamed on a stage

@@ -3,9 +3,10 @@ import codec
 import file_details
 import file_trees
 import io
+import system { FsError }
 import tasks
 import unix { FileControl, Metadata }
-import ./inspection { Flaw }
+import ./inspection { ByteLimit, Flaw }
 import ./placeholders { Paths }
 
 const name_prefix = ".readable-work-"
@@ -92,6 +93,47 @@ pub fn WorkingFolder.open_output(self, has_any_name: Bool) -> Output {
   :found(folder.open(name))
 }
 
+// Whether the regular files in the output folder, at any depth, add up to more than the limit.
+pub fn WorkingFolder.is_output_over(self, limit: ByteLimit) -> Bool {
+  folder = @open_output_folder() catch e {
+    if not is_moving_target(e.reason) { fail e }
+    none
+  }
+
+  // A file that's renamed during the walk may be found twice.
+  var total: i128 = 0, counted = Set<(Int, Int)>()
+  file_trees.walk_in(folder else return false, entry => {
+    if entry.event is :failed(reason) and not is_moving_target(reason) { fail reason }
+    if entry.event is not :found(_) { return :enter }
+
+    found = file_trees.metadata_of(entry) catch e {
+      if not is_moving_target(e.reason) { fail e }
+      none
+    }
+
+    metadata = found else return :skip
+    if metadata.kind is :folder and not can_look_in(metadata) { open_up(entry) }
+    if metadata.kind is :file and counted.add((metadata.device, metadata.inode)) {
+      total += metadata.size
+    }
+
+    if total > limit { :stop } else { :enter }
+  })
+
+  total > limit
+}
+
+// Whether a look into the output folder could fail in this way just because its converter is busy
+// there.
+fn is_moving_target(reason: FsError) -> Bool {
+  reason is :missing | :not_folder | :link | :busy | :denied
+}
+
+// If this doesn't work, the next use of the folder fails.
+fn open_up(folder: file_trees.WalkEntry) {
+  _ = FileControl.chmod_in(folder.folder, folder.name, 0o700)
+}
+
 // It's none if the converter has removed the folder, or put something else in its place.
 fn WorkingFolder.open_output_folder(self) -> io.Folder? {
   metadata = try file_details.metadata_in(@folder, output_folder)
@@ -114,10 +156,7 @@ fn remove_all(results: io.Folder, name: Str) {
     results.remove_tree(name) catch io.Error { reason: :denied, .. } {
       file_details.set_metadata(results, name, mode: 0o700)
       file_trees.walk_in(results.subfolder(name), entry => {
-        if entry.event is :found(:folder) {
-          _ = FileControl.chmod_in(entry.folder, entry.name, 0o700)
-        }
-
+        if entry.event is :found(:folder) { open_up(entry) }
         :enter
       })
 

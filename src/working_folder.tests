@@ -65,3 +65,14 @@ test "if a link has taken the folder's place, only the link is removed" {
   work.remove()
   expect io.list_names("results") == ["earlier.txt"] and io.list_names("mine") == ["letter"]
 }
+
+test "a file counts once, and a link or the input not at all" {
+  work = create("results", "wp", "txt")
+  work.write_input(io.open("doc"))
+  folder: Path = "results/{work.name}/out"
+  io.save("{folder}/a", "12345")
+  file_details.make_hard_link("{folder}/a", "{folder}/b")
+  file_details.make_symlink("/here/mine", "{folder}/c")
+  file_details.make_symlink("/here/doc", "{folder}/d")
+  expect work.is_output_over(4) and not work.is_output_over(5)
+}

@@ -154,6 +154,23 @@ Delivered: out/doc.txt
 
 END
 
+begin 'the limit is on all of the output folder, and not on standard output'
+converter loop wp txt 1 nothing "sh -c 'echo 12345678901 > \"\$1\"; exec sleep 60' sh {out}"
+converter heavy wp txt 2 nothing \
+  "sh -c 'echo 12345 > \"\$1/a.txt\"; mkdir \"\$1/art\"; echo 1234 > \"\$1/art/b.png\"' sh {outdir}"
+converter exact wp txt 3 nothing \
+  "sh -c 'echo Converting a long document; tail -n +2 \"\$1\" > \"\$2\"' sh {in} {out}"
+expect_run --max-output 10 <<'END'
+File: doc
+Route: wp to txt, at a cost of 3
+  1. exact (wp to txt) loses nothing
+Lost: nothing
+Planned around: loop failed: its output was over the limit of 10 bytes
+Planned around: heavy failed: its output was over the limit of 10 bytes
+Delivered: out/doc.txt
+
+END
+
 begin "an attempt's files are gone before the next, but not what they link to"
 converter messy wp txt 1 nothing 'sh messy.sh {outdir}'
 converter after wp txt 2 nothing 'sh after.sh'
@@ -212,6 +229,18 @@ expect_fault 'it exited with part of its work still running'
 
 lone 'an output file is checked to its end' '{ seq 100000; printf "\247"; } > "$2/a.txt"'
 expect_fault "its output isn't UTF-8 text"
+
+for ending in wait 'exit 0'; do
+  lone "a runaway that ignores SIGTERM is stopped in about a second: $ending" \
+    'trap "" TERM; (seq 100 > "$2/a.txt"; sleep 1.8; touch survived) & '"$ending"
+  expect_fault 'its output was over the limit of 10 bytes' --max-output 10
+  [ ! -e survived ] || die 'it ran on'
+done
+
+lone 'files that come and go are no failure' 'for n in $(seq 300); do
+  mkdir -p "$2/a/b"; echo 123 > "$2/a/b/c"; mv "$2/a" "$2/z"; rm -r "$2"; mkdir "$2"
+done; echo done > "$2/a.txt"'
+expect_exit 0 doc --max-output 5
 
 lone 'a converter that opens up its folders is still inside a private one' \
   'chmod -R a+rwx "${1%/*}" "$2"; stat -c %a "$2/.." > "$2/a.txt"'
