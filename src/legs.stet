@@ -3,9 +3,13 @@
 import file_changes
 import io
 import ./drawer { Converter, Drawer }
+import ./endings { Ending }
 import ./original { Original }
 import ./pipeline { Conditions, StageReport }
 import ./working_folder
+
+// A disk that has refused a write may still have a few blocks free.
+const probe_bytes = 64 << 10
 
 // Adds the last stage's output to `output`, and reports on each stage up to the end of the first
 // leg in which one failed. Between legs, the document waits in a file in `scratch` that has no
@@ -70,7 +74,12 @@ fn run_leg(
       document.check_unchanged()  // Or the copy may be torn.
     }
 
-    pipeline.run(leg, tools, source, output, conditions, work)
+    stages = pipeline.run(leg, tools, source, output, conditions, work)
+    if leg[leg.size - 1].writes_file() and may_have_lacked_room(stages[leg.size - 1].ending) {
+      check_for_room(scratch)
+    }
+
+    stages
   } catch e {
     work.remove()
     fail e
@@ -78,6 +87,18 @@ fn run_leg(
 
   work.remove()
   reports
+}
+
+// Even an exit with 0 and no file may be how a converter meets a full disk.
+fn may_have_lacked_room(ending: Ending) -> Bool {
+  ending.fault() is not none and ending.flaw is not some(:over_limit(_))
+}
+
+// A full disk is no reason to settle for a lossier route. A write finds a full quota too.
+fn check_for_room(scratch: Path) {
+  file_changes.create_unnamed(scratch).add(List.filled(probe_bytes, u8(0))) catch e {
+    if e.reason is not :too_large { fail io.error(scratch, e.reason) }
+  }
 }
 
 fn extension_of(format_name: Str, tools: Drawer) -> Text {

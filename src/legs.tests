@@ -107,7 +107,7 @@ fn write_files(conduct: Conduct, folder: Path, name: Str, output: Str) {
     :removes_its_folder => io.remove_tree(folder)
     :writes_a_link => file_details.make_symlink("/here/doc", "{folder}/{name}")
     :writes_a_folder => io.make_folders("{folder}/{name}")
-    else => io.save("{folder}/{name}", output)
+    else => io.open_to_write("{folder}/{name}").add(output)
   }
 
   if conduct is :fills_the_limit or conduct.passes_limit() {
@@ -230,6 +230,17 @@ test "an input file that doesn't fit on the disk fails the document, and nobody 
     expect result.exit_code == 1 and result.stderr.lines().size == 1
     expect result.stderr.contains("/in/input.f") and not result.stderr.contains("failed")
     expect Exec.calls.size == links.size - 1 and output_names().is_empty()
+  })
+}
+
+test "a converter that finds the disk full isn't blamed, unless it's over the limit" {
+  with_chain([Link { outlet: :file }], () => {
+    write_file("doc", "DOC" + ".".repeat(200_000))
+    main_host().edit_disk(disk => { disk.free_bytes = 100_000 })
+    expect run_command(command).stderr == "readable: doc: out: the disk is full\n"
+    expect run_command("{command} --max-output 50000").stderr.lines()[0]
+      == "readable: doc: c0 failed: its output was over the limit of 50000 bytes"
+    expect output_names().is_empty()
   })
 }
 
