@@ -279,6 +279,33 @@ test "wherever a signal lands, no working file is left" {
   })
 }
 
+test "wherever a kill or a power cut lands, the next run clears up, even if it delivers nothing" {
+  with_chain([Link { reads_file: true, outlet: :file }], () => {
+    write_file("out/mine", "")
+    _ = simulate(() => run_command(command))
+    expect run_command("--drawer drawer --into out missing").exit_code == 1
+    expect not output_names().any(name => name.starts_with(".readable"))
+    expect read_file("out/mine") == "" and read_file("doc") == "DOC"
+  })
+}
+
+test "a run never clears up the files of one that's still going" {
+  with_chain([Link { reads_file: true, outlet: :file }], () => {
+    write_file("memo", "DOC memo")
+    operation = each(1..=200)
+    (first, second) = sim.pause_at_file_operation(
+      operation,
+      5s,  // The second run may wait this long for a lock, and after 10 s it would say so.
+      () => run_command(command),
+      _ => run_command("--drawer drawer --into out --from txt memo"),
+    )
+
+    if operation == 200 { expect second is none }  // So no operation was left out.
+    expect first.stderr == "" and read_file("out/doc.txt") == "DOC 0"
+    if second is some(result) { expect result.exit_code == 0 and result.stderr == "" }
+  })
+}
+
 test "a disk that can't keep files private fails the document" {
   with_chain([Link { reads_file: true }], () => {
     main_host().edit_disk(disk => { disk.fixed_mode = 0o755 })

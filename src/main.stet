@@ -77,6 +77,7 @@ claim never uses files except [
   working_folder.WorkingFolder.open_output,
   working_folder.WorkingFolder.is_output_over,
   working_folder.WorkingFolder.remove,
+  working_folder.remove_leftovers,
   exec.start,
 ]
 
@@ -180,6 +181,12 @@ fn handle_file(file: cli.File, tools: Drawer, options: Options) {
 fn complain(message: Str) { Log.line("readable: {system.unquoted_line(message)}") }
 
 fn handle_files(tools: Drawer, options: Options) -> u8 {
+  if options.into is some(into) {
+    working_folder.remove_leftovers(into.path(), error => {
+      if error.reason is not :canceled { complain("couldn't clear up: {error.unquoted()}") }
+    })
+  }
+
   var exit_code: u8 = 0
   for file in options.files {
     handle_file(file, tools, options) catch e {

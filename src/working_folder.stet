@@ -5,7 +5,7 @@ import file_trees
 import io
 import system { FsError }
 import tasks
-import unix { FileControl, Metadata }
+import unix { FileControl, Metadata, Process }
 import ./inspection { ByteLimit, Flaw }
 import ./placeholders { Paths }
 
@@ -22,6 +22,7 @@ pub unique type WorkingFolder {
   results: io.Folder,
   name: Text,
   folder: io.Folder,
+  lock: io.Lock,  // It tells other runs that this one is still going, and a kill releases it.
   input_name: Text,
   output_extension: Text,
 }
@@ -45,16 +46,18 @@ pub fn create(results_path: Path, input_extension: Str, output_extension: Str) -
     output_folder: "{top}/{output_folder}",
   }
 
-  folder = make_private(results, name) catch e {
+  // Other runs don't clear up during this turn, so none finds the folder before it's locked.
+  _turn = results.lock()
+  (folder, lock) = make_private(results, name) catch e {
     remove_all(results, name) catch _ {}  // It has no files yet, and `e` is the one to report.
     fail e
   }
 
   input_path: Path = "{results_path}/{name}/{input_folder}/input.{input_extension}"
-  WorkingFolder { paths, input_path, results, name, folder, input_name, output_extension }
+  WorkingFolder { paths, input_path, results, name, folder, lock, input_name, output_extension }
 }
 
-fn make_private(results: io.Folder, name: Str) -> io.Folder {
+fn make_private(results: io.Folder, name: Str) -> (io.Folder, io.Lock) {
   results.make_folders(name, mode: 0o700, durable: false)
   folder = results.subfolder(name)
   if (file_details.metadata_of(folder).mode & 0o077) != 0 { fail NotPrivate {} }
@@ -63,7 +66,8 @@ fn make_private(results: io.Folder, name: Str) -> io.Folder {
     folder.make_folders(inner, mode: 0o700, durable: false)
   }
 
-  folder
+  lock = folder.lock(wait: 0s)
+  (folder, lock)
 }
 
 // Makes the input file, as a copy of all of `source`.
@@ -148,6 +152,42 @@ fn WorkingFolder.open_output_folder(self) -> io.Folder? {
 fn can_look_in(folder: Metadata) -> Bool { (folder.mode & 0o500) == 0o500 }
 
 pub fn WorkingFolder.remove(self) { remove_all(@results, @name) }
+
+fn is_reserved(name: Str) -> Bool {
+  digits = name.strip_prefix(name_prefix) else return false
+  digits.size == random_bytes * 2 and digits.bytes.all(digit => digit is '0'..='9' | 'a'..='f')
+}
+
+// Removes the working folders that this user's killed runs have left.
+pub fn remove_leftovers(results_path: Path, on_failure: fn(io.Error)) {
+  // If it's there but can't be opened, each file will say so.
+  results = io.Folder.open_to_edit(results_path) catch _ { return }
+  {
+    names = results.list_names().filter(name => is_reserved(name))
+    if names.is_empty() { return }
+
+    _turn = results.lock()
+    for name in names {
+      remove_if_abandoned(results, name) catch e { on_failure(e) }
+    }
+  } catch e {
+    on_failure(e)
+  }
+}
+
+fn remove_if_abandoned(results: io.Folder, name: Str) {
+  metadata = file_details.metadata_in(results, name) else return
+  if metadata.kind is not :folder or metadata.user != Process.user() { return }
+
+  _lock = {
+    if not can_look_in(metadata) { file_details.set_metadata(results, name, mode: 0o700) }
+    results.subfolder(name).lock(wait: 0s)
+  } catch io.Error { reason: :busy | :missing, .. } {
+    return  // Its run is still going, or has just removed it.
+  }
+
+  remove_all(results, name)
+}
 
 // Neither step follows a link. Only folders need their permissions back, and a file's mustn't be
 // changed, since it may be a hard link to one of the user's.

@@ -1,5 +1,5 @@
 import system { FakeDisk }
-import unix { FileInfo }
+import unix { FakeProcess, FileInfo }
 
 fn office_disk() -> FakeDisk {
   var disk = FakeDisk.new()
@@ -9,7 +9,7 @@ fn office_disk() -> FakeDisk {
   disk
 }
 
-with Fs, Disk, FileInfo, FileControl = office_disk()
+with Fs, Disk, FileInfo, FileControl = office_disk(), Process = FakeProcess.new()
 
 fn mode_of(path: Path) -> Int? { file_details.metadata(path, follow: false)?.mode }
 
@@ -75,4 +75,47 @@ test "a file counts once, and a link or the input not at all" {
   file_details.make_symlink("/here/mine", "{folder}/c")
   file_details.make_symlink("/here/doc", "{folder}/d")
   expect work.is_output_over(4) and not work.is_output_over(5)
+}
+
+fn clear_up() -> List<Text> {
+  var problems = List<Text>()
+  remove_leftovers("results", error => problems.push("{error.reason.name}"))
+  problems
+}
+
+test "a folder is only a leftover once its run has let go of it" {
+  Fs.user = Process.user()
+  going = create("results", "wp", "txt")
+  killed = create("results", "wp", "txt")
+  killed.write_input(io.open("doc"))
+  file_details.chmod("results/{killed.name}", each(0o700, 0o500, 0))
+  _ = take killed
+
+  expect clear_up().is_empty() and io.list_names("results") == [going.name, "earlier.txt"]
+}
+
+test "only this user's folders with reserved names are leftovers" {
+  Fs.user = Process.user()
+  reserved = ".readable-work-" + "0".repeat(31)
+  for name in [".readable-work", reserved, "{reserved}00", "{reserved}g", "x{reserved}0"] {
+    io.make_folders("results/{name}")
+  }
+
+  io.save("results/{reserved}1", "a file")
+  file_details.make_symlink("/here/mine", "results/{reserved}2")
+  Fs.user = Process.user() + 1
+  io.make_folders("results/{reserved}3")
+  Fs.user = Process.user()
+
+  before = io.list_names("results")
+  expect clear_up().is_empty() and io.list_names("results") == before
+  expect io.list_names("mine") == ["letter"]
+}
+
+test "a leftover that can't be removed is reported, and the others still go" {
+  Fs.user = Process.user()
+  for _ in 0..2 { _ = create("results", "wp", "txt") }
+  FileControl.flock.answer_next(:done)
+  FileControl.flock.answer_next(:failed(:other))
+  expect clear_up() == ["other"] and io.list_names("results").size == 2
 }

@@ -253,3 +253,40 @@ converter link wp twin 1 nothing 'ln doc {out}'
 converter spoil twin txt 1 nothing "sh -c 'echo junk | tee \"\$1\"' sh {in}"
 expect_exit 1 doc  # Its count of links has changed.
 grep -q widget doc || die 'the document was changed'
+
+wait_until() {
+  for _ in $(seq 200); do
+    if eval "$1"; then return; fi
+    sleep 0.1
+  done
+  die "gave up waiting for: $1"
+}
+
+# Starts a run of doc, whose converter gives its input's path in `seen` and waits for `go`.
+start_waiting_run() {
+  lone "$1" 'grep -q widget "$1" && echo "$1" > seen && until [ -e go ]; do sleep 0.1; done
+    tail -n +2 "$1" > "$2/a.txt"'
+  printf 'WP\nA gadget.\n' > other
+  "$PROGRAM" --drawer drawer --into out --timeout 1m doc > stdout 2> stderr &
+  wait_until '[ -s seen ]'
+}
+
+start_waiting_run "another run leaves the files of one that's still going"
+"$PROGRAM" --drawer drawer --into out other > /dev/null || die 'the second run failed'
+touch go
+wait $! || die 'the first run failed'
+expect_no_working_files
+
+start_waiting_run 'the next run removes what a kill leaves, but a plan does not'
+kill -KILL $!
+wait $! 2> /dev/null || :
+"$PROGRAM" --drawer drawer --plan other > /dev/null
+[ -f "$(cat seen)" ] || die 'nothing was left'
+expect_exit 0 other --from txt
+
+for signal in TERM HUP; do
+  start_waiting_run "SIG$signal leaves nothing"
+  kill -"$signal" $!
+  if wait $! 2> /dev/null; then die 'it reported success'; fi
+  expect_no_working_files
+done
