@@ -279,6 +279,19 @@ test "wherever a signal lands, no working file is left" {
   })
 }
 
+test "a second Ctrl-C, while a converter is slow to stop, leaves no working file either" {
+  with_chain([Link { conduct: :hangs, reads_file: true }], () => {
+    Exec.register("hangs", Script { ignores_signals: true, steps: [:sleep(1h)] })
+    process = start_command(command)
+    for _ in 0..3 {
+      wait(500ms)
+      process.signal(:int)
+    }
+
+    expect process.wait_for_exit(5s) == 130 and output_names().is_empty()
+  })
+}
+
 test "wherever a kill or a power cut lands, the next run clears up, even if it delivers nothing" {
   with_chain([Link { reads_file: true, outlet: :file }], () => {
     write_file("out/mine", "")

@@ -191,7 +191,12 @@ pub fn run(
   }
 
   pipeline.run_to_end(output, work) catch e {
-    pipeline.processes.stop_all()
+    if work is none {
+      pipeline.processes.stop_all()
+    } else {
+      working_folder.despite_ctrl_c(() => pipeline.processes.stop_all())
+    }
+
     fail e
   }
 

@@ -3,6 +3,7 @@ import codec
 import file_details
 import file_trees
 import io
+import sockets
 import system { FsError }
 import tasks
 import unix { FileControl, Metadata, Process }
@@ -151,7 +152,12 @@ fn WorkingFolder.open_output_folder(self) -> io.Folder? {
 
 fn can_look_in(folder: Metadata) -> Bool { (folder.mode & 0o500) == 0o500 }
 
-pub fn WorkingFolder.remove(self) { remove_all(@results, @name) }
+pub fn WorkingFolder.remove(self) { despite_ctrl_c(() => remove_all(@results, @name)) }
+
+// A second Ctrl-C would otherwise end the program at once, with its working files still there.
+pub fn despite_ctrl_c<E>(clear_up: fn() fails E) {
+  if tasks.is_canceled() { sockets.ignore_signals([:int], clear_up) } else { clear_up() }
+}
 
 fn is_reserved(name: Str) -> Bool {
   digits = name.strip_prefix(name_prefix) else return false
