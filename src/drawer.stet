@@ -22,6 +22,8 @@ pub fn Converter.writes_file(self) -> Bool {
   Placeholder.output.is_in(@command) or @picks_file_name()
 }
 
+pub fn Converter.uses_files(self) -> Bool { @reads_file() or @writes_file() }
+
 // Every format and feature that a converter names is declared, so a misspelled loss can't get past
 // a user who requires that feature.
 pub type Drawer {

@@ -6,10 +6,19 @@ import ./drawer { Converter, Drawer }
 import ./endings { Ending }
 import ./original { Original }
 import ./pipeline { Conditions, StageReport }
-import ./working_folder
+import ./working_folder { WorkingFolder }
 
 // A disk that has refused a write may still have a few blocks free.
 const probe_bytes = 64 << 10
+
+// What the pipeline has said of each stage, in all the legs so far.
+spec fn reports_so_far() -> [StageReport] {
+  run_leg.calls.flat_map(call => if call.result is some(reports) { reports } else { [] })
+}
+
+spec fn all_went_well(reports: [StageReport]) -> Bool {
+  every report in reports { endings.went_well(report.ending) }
+}
 
 // Adds the last stage's output to `output`, and reports on each stage up to the end of the first
 // leg in which one failed. Between legs, the document waits in a file in `scratch` that has no
@@ -22,8 +31,37 @@ pub fn run(
   output: io.File,
   conditions: Conditions,
 ) -> List<StageReport> {
+  claim if succeeds { result == reports_so_far() and result.size <= route.size }
+
+  // Each leg is the next part of the route, and starts only if every stage before it went well.
+  claim before run_leg(leg, _, _, _, _, _, _) {
+    done = reports_so_far().size
+    all_went_well(reports_so_far()) and done <= route.size and leg.is_prefix_of(route[done..])
+  }
+
+  // The first leg is given the document, and each other one what the last leg wrote.
+  claim before run_leg(_, source, input, _, _, _, _) {
+    identical(source.path, document.path) and match input {
+      some(file) => last run_leg(output: written) returned _ and identical(written, file)
+      none => run_leg never called
+    }
+  }
+
+  // If all went well, the whole route has run, and its last leg wrote the output.
+  claim if succeeds and all_went_well(result) {
+    result.size == route.size
+      and last run_leg(output: written) returned _
+      and identical(written, output)
+  }
+
   var reports = List<StageReport>(), so_far: io.File? = none
   loop {
+    invariant reports == reports_so_far() and all_went_well(reports) and reports.size <= route.size
+    invariant match so_far {
+      some(file) => last run_leg(output: written) returned _ and identical(written, file)
+      none => run_leg never called
+    }
+
     leg = first_leg(route[reports.size..])
     if reports.size + leg.size == route.size {
       return reports + run_leg(leg, document, so_far, tools, scratch, output, conditions)
@@ -37,6 +75,8 @@ pub fn run(
 }
 
 fn first_leg(route: [Converter]) -> [Converter] {
+  claim pipeline.is_leg(result) and result.is_prefix_of(route)
+
   for index in 1..route.size {
     if route[index - 1].writes_file() or route[index].reads_file() { return route[..index] }
   }
@@ -54,7 +94,42 @@ fn run_leg(
   output: io.File,
   conditions: Conditions,
 ) -> List<StageReport> {
-  if so_far is none and not leg.any(link => link.reads_file() or link.writes_file()) {
+  proved require pipeline.is_leg(leg)
+  claim pipeline.run.calls.size <= 1
+  claim if succeeds {
+    result.size == leg.size and any pipeline.run(chain, _, _, written, _, _) returned reports {
+      chain == leg and identical(written, output) and reports == result
+    }
+  }
+
+  // An input file is a copy of the leg's input, and no converter starts until it's complete. If
+  // it's a copy of the document, that's then known not to have changed.
+  claim before WorkingFolder.write_input(_, source) {
+    match so_far {
+      some(file) => identical(source, file)
+      none => any io.open(path) returned file {
+        identical(path, document.path) and identical(source, file)
+      }
+    }
+  }
+
+  claim before pipeline.run(_, _, source, _, _, work) {
+    if so_far is none and not leg.any(link => link.reads_file()) {
+      identical(source, document.path)
+    } else {
+      work is some(folder)
+        and identical(source, folder.input_path)
+        and any WorkingFolder.write_input(filled, _) returned _ { filled.paths == folder.paths }
+        and (so_far is not none
+          or after WorkingFolder.write_input returned _ { Original.check_unchanged returned _ })
+    }
+  }
+
+  // However the leg ends, its working folder is removed, and it fails if that does.
+  claim after working_folder.create returned _ { WorkingFolder.remove called }
+  claim if succeeds { WorkingFolder.remove never failed }
+
+  if so_far is none and not leg.any(link => link.uses_files()) {
     return pipeline.run(leg, tools, document.path, output, conditions)
   }
 
@@ -72,6 +147,7 @@ fn run_leg(
     } else if leg[0].reads_file() {
       work.write_input(io.open(document.path))
       document.check_unchanged()  // Or the copy may be torn.
+      source = work.input_path
     }
 
     stages = pipeline.run(leg, tools, source, output, conditions, work)

@@ -74,6 +74,24 @@ fn Stage.measure_folder(edit self, work: WorkingFolder) {
 
 // Checks the file that the stage wrote as if it were a stream, and adds it to `output`.
 fn Stage.collect_file(edit self, link: Converter, work: WorkingFolder, output: io.File) {
+  claim @exit == old @exit
+    and @inspector.format == old @inspector.format
+    and @inspector.max_size == old @inspector.max_size
+  claim if succeeds {
+    @inspector.stream == old @inspector.stream + output_in_file()
+  }
+
+  // The file is only looked for after a clean exit.
+  claim before WorkingFolder.open_output {
+    (old @exit) is some(exit) and exit.status is :exited(0) and exit.complete
+  }
+
+  // It only passes if its whole folder is within the limit, and it has been read to its end.
+  claim if succeeds and @ending() is some(ending) and endings.went_well(ending) {
+    last io.File.next_at returned none
+      and if @inspector.max_size is some(limit) { is_folder_within(limit) } else { true }
+  }
+
   exit = @exit else panic("every process has ended")
   @measure_folder(work)
   if exit.status is not :exited(0) or not exit.complete or @inspector.flaw is not none { return }
@@ -83,6 +101,8 @@ fn Stage.collect_file(edit self, link: Converter, work: WorkingFolder, output: i
     :found(file) => {
       var at: Size = 0
       while file.next_at(edit at) is some(chunk) {
+        invariant @inspector.stream == old @inspector.stream + output_in_file()
+
         if @inspector.add(chunk) is not none { return }
         @backlog.extend(chunk)
         @write_backlog(output)
@@ -110,6 +130,36 @@ spec fn output_of(stage: Int) -> [u8] {
   })
 }
 
+// All that has been read from the last stage's output file.
+spec fn output_in_file() -> [u8] {
+  io.File.next_at.calls.flat_map(call => if call.result is some(some(chunk)) { chunk } else { [] })
+}
+
+spec fn whole_output_of(stage: Int, link: Converter) -> [u8] {
+  if link.writes_file() { output_of(stage) + output_in_file() } else { output_of(stage) }
+}
+
+spec fn is_folder_within(limit: Int) -> Bool {
+  last WorkingFolder.is_output_over(_, measured_against) returned false
+    and measured_against == limit
+}
+
+// Whether only the first converter reads a file, and only the last writes one.
+pub spec fn is_leg(route: [Converter]) -> Bool {
+  every index in 1..route.size {
+    not route[index - 1].writes_file() and not route[index].reads_file()
+  }
+}
+
+// Whether these are the converter's own words, with no change but the working folder's paths.
+spec fn is_command_of(link: Converter, words: [Text], work: read WorkingFolder?) -> Bool {
+  if link.uses_files() and work is some(folder) {
+    words == link.command.map(word => folder.paths.fill_in(word))
+  } else {
+    words == link.command
+  }
+}
+
 // Whether its process has been reported to exit with 0, and to leave no work running.
 spec fn has_exited_cleanly(stage: Int) -> Bool {
   any Children<Int>.next returned some(:exited(index, exit)) {
@@ -118,9 +168,8 @@ spec fn has_exited_cleanly(stage: Int) -> Bool {
 }
 
 // Feeds `source` through the route, adds the last stage's output to `output` whatever becomes of
-// the chain, and reports on each stage once they have all ended. Only the first converter may
-// read a file, which has to be in `work` already, and then `source` isn't used. Only the last may
-// write one.
+// the chain, and reports on each stage once they have all ended. If the first converter reads a
+// file, that has to be in `work` already, and `source` isn't used.
 pub fn run(
   route: [Converter],
   tools: Drawer,
@@ -129,6 +178,8 @@ pub fn run(
   conditions: Conditions,
   work: read WorkingFolder? = none,
 ) -> List<StageReport> {
+  proved require is_leg(route)
+  proved require work is not none or every link in route { not link.uses_files() }
   claim if succeeds { result.size == route.size }
 
   // The claims of these functions say when a stage may be cut off, or its output let go.
@@ -143,7 +194,7 @@ pub fn run(
       if endings.went_well(report.ending) {
         has_exited_cleanly(stage)
           and tools.format(route[stage].to) is some(format)
-          and inspection.fits(output_of(stage), format)
+          and inspection.fits(whole_output_of(stage, route[stage]), format)
       }
     }
   }
@@ -151,7 +202,20 @@ pub fn run(
   // Nor does it get one if it wrote more than the limit, whether or not the rest was passed on.
   claim if succeeds {
     every stage, report in result {
-      if endings.went_well(report.ending) { output_of(stage).size <= conditions.max_output }
+      if endings.went_well(report.ending) {
+        whole_output_of(stage, route[stage]).size <= conditions.max_output
+      }
+    }
+  }
+
+  // An output file is only looked for after a clean exit. It only passes if it was read to its end,
+  // and all of its folder was within the limit.
+  claim before WorkingFolder.open_output { has_exited_cleanly(route.size - 1) }
+  claim if succeeds {
+    every stage, report in result {
+      if route[stage].writes_file() and endings.went_well(report.ending) {
+        last io.File.next_at returned none and is_folder_within(conditions.max_output)
+      }
     }
   }
 
@@ -159,7 +223,7 @@ pub fn run(
   // A command that can't be started, such as one with no name, has no words.
   claim before exec.start(command, _) {
     route.get(exec.start.calls.size) is some(link)
-      and (command.words().is_empty() or command.words() == command_line(link, work))
+      and (command.words().is_empty() or is_command_of(link, command.words(), work))
   }
 
   claim before Children<Int>.add(_, stage, _, _, _) { stage == exec.start.calls.size - 1 }
@@ -201,7 +265,7 @@ pub fn run(
   }
 
   if route.last() is some(link) and link.writes_file() {
-    folder = work else panic("a converter that writes a file has a working folder")
+    folder = work else panic("a converter that uses files has a working folder")
     pipeline.stages[route.size - 1].collect_file(link, folder, output)
   }
 
@@ -209,7 +273,9 @@ pub fn run(
 }
 
 fn command_line(link: Converter, work: read WorkingFolder?) -> List<Text> {
-  folder = work else return link.command
+  if not link.uses_files() { return link.command }
+
+  folder = work else panic("a converter that uses files has a working folder")
   link.command.map(word => folder.paths.fill_in(word))
 }
 

@@ -73,6 +73,16 @@ fn make_private(results: io.Folder, name: Str) -> (io.Folder, io.Lock) {
 
 // Makes the input file, as a copy of all of `source`.
 pub fn WorkingFolder.write_input(self, source: io.File) {
+  claim before io.Folder.create_new(_, _, replacing, mode, _) {
+    replacing is none and mode == 0o600
+  }
+
+  claim before io.File.read_with(from, at, max_bytes, _) {
+    identical(from, source) and at == 0 and max_bytes == system.no_limit
+  }
+
+  claim if succeeds { io.File.read_with returned _ and io.File.add never failed }
+
   input = @folder.create_new(@input_name, replacing: none, mode: 0o600)
   source.read_with(chunk => input.add(chunk))
 }
@@ -81,6 +91,8 @@ pub type Output = found(io.File) | flawed(Flaw)
 
 // Opens the file that a converter has written, whose name may have been its own choice.
 pub fn WorkingFolder.open_output(self, has_any_name: Bool) -> Output {
+  claim never uses files except [files.read, file_details.set_metadata]
+
   folder = @open_output_folder() else return :flawed(:file_count(0))
   ending = ".{@output_extension}"
   names = folder.list_names()
@@ -100,6 +112,8 @@ pub fn WorkingFolder.open_output(self, has_any_name: Bool) -> Output {
 
 // Whether the regular files in the output folder, at any depth, add up to more than the limit.
 pub fn WorkingFolder.is_output_over(self, limit: ByteLimit) -> Bool {
+  claim never uses files except [files.read, file_details.set_metadata, open_up]
+
   folder = @open_output_folder() catch e {
     if not is_moving_target(e.reason) { fail e }
     none
@@ -152,7 +166,12 @@ fn WorkingFolder.open_output_folder(self) -> io.Folder? {
 
 fn can_look_in(folder: Metadata) -> Bool { (folder.mode & 0o500) == 0o500 }
 
-pub fn WorkingFolder.remove(self) { despite_ctrl_c(() => remove_all(@results, @name)) }
+pub fn WorkingFolder.remove(self) {
+  claim before remove_all(_, removed) { removed == @name }
+  claim if succeeds { io.Folder.remove_tree returned _ }
+
+  despite_ctrl_c(() => remove_all(@results, @name))
+}
 
 // A second Ctrl-C would otherwise end the program at once, with its working files still there.
 pub fn despite_ctrl_c<E>(clear_up: fn() fails E) {
@@ -166,6 +185,14 @@ fn is_reserved(name: Str) -> Bool {
 
 // Removes the working folders that this user's killed runs have left.
 pub fn remove_leftovers(results_path: Path, on_failure: fn(io.Error)) {
+  claim never uses files except [
+    files.read,
+    io.Folder.open_to_edit,
+    io.Folder.lock,
+    remove_if_abandoned,
+  ]
+  claim before remove_if_abandoned(_, name) { is_reserved(name) }
+
   // If it's there but can't be opened, each file will say so.
   results = io.Folder.open_to_edit(results_path) catch _ { return }
   {
@@ -182,6 +209,13 @@ pub fn remove_leftovers(results_path: Path, on_failure: fn(io.Error)) {
 }
 
 fn remove_if_abandoned(results: io.Folder, name: Str) {
+  // A folder is only removed once its own lock has been taken, which its run would have held.
+  claim before remove_all(_, removed) {
+    removed == name and any io.Folder.subfolder(_, opened) returned folder {
+      opened == name and any io.Folder.lock(locked) returned _ { identical(locked, folder) }
+    }
+  }
+
   metadata = file_details.metadata_in(results, name) else return
   if metadata.kind is not :folder or metadata.user != Process.user() { return }
 
@@ -198,6 +232,17 @@ fn remove_if_abandoned(results: io.Folder, name: Str) {
 // Neither step follows a link. Only folders need their permissions back, and a file's mustn't be
 // changed, since it may be a hard link to one of the user's.
 fn remove_all(results: io.Folder, name: Str) {
+  claim before io.Folder.remove_tree(holder, removed, _) {
+    identical(holder, results) and removed == name
+  }
+
+  claim never uses files except [
+    files.read,
+    io.Folder.remove_tree,
+    file_details.set_metadata,
+    open_up,
+  ]
+
   tasks.uncanceled(forever, () => {
     results.remove_tree(name) catch io.Error { reason: :denied, .. } {
       file_details.set_metadata(results, name, mode: 0o700)
