@@ -31,7 +31,15 @@ long_drawer 50 > drawer
 yes 'A widget of 5 µm, as in § 112.' | head -n 6000000 > long
 "$PROGRAM" --drawer drawer --into out --from f0 --to f3 long > /dev/null
 cmp long out/long.f3
+rm out/long.f3 out/long.f3.note
+
+# The same chain, with every third converter a piped one, and the others working on files.
+long_drawer 50 | awk '/^run/ && ++n % 3 { $0 = n % 3 == 1 ? "run cp {in} {out}" : "run cat {in}" } 1' > files
+"$PROGRAM" --drawer files --into out --from f0 --to f3 long > /dev/null
+cmp long out/long.f3
 rm long out/long.f3
+(ulimit -n 64 && "$PROGRAM" --drawer files --into filed --from f0 --to f50 short > /dev/null)
+cmp short filed/short.f50
 
 # With few descriptors to spare, a leak of one for each file would show.
 mkdir many
@@ -66,3 +74,23 @@ END
 "$PROGRAM" --drawer drawer --into out --from f0 --to f2 short > /dev/null 2>&1
 [ "$(cat out/short.f2)" = 1000000000 ]
 grep -q 'over failed: its output was over the limit of 1000000000 bytes' out/short.f2.note
+
+# The same for an output folder. Sparse files keep it off the disk.
+cat > drawer <<'END'
+format f0
+format f3
+converter over
+from f0
+to f3
+cost 1
+loses nothing
+run sh -c 'echo > "$1/a.f3"; truncate -s 1000000000 "$1/figure"' sh {outdir}
+converter exact
+from f0
+to f3
+cost 2
+loses nothing
+run sh -c 'echo > "$1/a.f3"; cd "$1"; seq 5000 | xargs touch; truncate -s 999999999 1' sh {outdir}
+END
+"$PROGRAM" --drawer drawer --into out --from f0 --to f3 short > /dev/null 2>&1
+grep -q 'over failed: its output was over the limit of 1000000000 bytes' out/short.f3.note
