@@ -32,6 +32,14 @@ pub unique type WorkingFolder {
 pub data NotPrivate {}
 
 pub fn create(results_path: Path, input_extension: Str, output_extension: Str) -> WorkingFolder {
+  claim never uses files except [
+    files.read,
+    io.Folder.open_to_edit,
+    io.Folder.lock,
+    io.Folder.make_folders,
+    remove_all,
+  ]
+  claim before remove_all(_, removed) { io.Folder.make_folders(path: removed) called }
   claim before io.Folder.make_folders(_, _, mode, _) { mode == 0o700 }
   claim if succeeds {
     any file_details.metadata_of returned metadata { (metadata.mode & 0o077) == 0 }
@@ -73,6 +81,7 @@ fn make_private(results: io.Folder, name: Str) -> (io.Folder, io.Lock) {
 
 // Makes the input file, as a copy of all of `source`.
 pub fn WorkingFolder.write_input(self, source: io.File) {
+  claim never uses files except [files.read, io.Folder.create_new, io.File.add]
   claim before io.Folder.create_new(_, _, replacing, mode, _) {
     replacing is none and mode == 0o600
   }
@@ -167,6 +176,7 @@ fn WorkingFolder.open_output_folder(self) -> io.Folder? {
 fn can_look_in(folder: Metadata) -> Bool { (folder.mode & 0o500) == 0o500 }
 
 pub fn WorkingFolder.remove(self) {
+  claim never uses files except [remove_all]
   claim before remove_all(_, removed) { removed == @name }
   claim if succeeds { io.Folder.remove_tree returned _ }
 
@@ -209,6 +219,8 @@ pub fn remove_leftovers(results_path: Path, on_failure: fn(io.Error)) {
 }
 
 fn remove_if_abandoned(results: io.Folder, name: Str) {
+  claim never uses files except [files.read, file_details.set_metadata, io.Folder.lock, remove_all]
+
   // A folder is only removed once its own lock has been taken, which its run would have held.
   claim before remove_all(_, removed) {
     removed == name and any io.Folder.subfolder(_, opened) returned folder {
