@@ -43,6 +43,10 @@ None.
   comes and goes in between isn't counted. Being over the limit comes before any other fault in it.
 - The converter after one with `{out}` or `{outdir}` starts only once that output has passed its
   check, even if it reads standard input.
+- A first converter with no `{in}` still gets my document itself as its standard input, open only
+  for reading, even if it writes a file.
+- A second Ctrl-C doesn't cut short the removal of working files. If that isn't over 10 s after the
+  first, the run ends as if it had been killed.
 - The ending of an output file's name is matched in its exact case. An output file is read even if
   its converter took away its read permission, unless it's a hard link to another file. Then my
   document fails.
