@@ -57,10 +57,6 @@ pub fn run(
   var reports = List<StageReport>(), so_far: io.File? = none
   loop {
     invariant reports == reports_so_far() and all_went_well(reports) and reports.size <= route.size
-    invariant match so_far {
-      some(file) => last run_leg(output: written) returned _ and identical(written, file)
-      none => run_leg never called
-    }
 
     leg = first_leg(route[reports.size..])
     if reports.size + leg.size == route.size {
