@@ -1,10 +1,14 @@
 # Notes
 
 ## Open questions about the spec
-None.
+- Should `--resume` pass over a result that lost something which `--keep` now requires? By the
+  ticket's three conditions it's done, but it would then count as delivered, against rule 1. So it
+  isn't passed over, and fails with "it already exists". What it lost is taken from its note, even
+  if the drawer now declares other losses for those converters.
 
 ## Rules that must always hold
 1. My document never goes through a converter that's declared to lose something that I require.
+   Nor does an earlier result count as delivered if its note says that it lost such a thing.
 2. The cheapest route is tried first. One that I allow is only passed over for a dearer one, or for
    "no route", if a failure on this file has ruled it out, as README.md describes.
 3. I never get output from a chain in which any stage failed.
@@ -17,6 +21,8 @@ None.
    failed its check.
 10. Nobody else can read a working file, and none outlasts a run that isn't killed.
 11. Clearing up removes nothing else, even where a converter has left a link.
+12. Passing over a file starts no converter, and changes neither its result nor its note.
+13. A file that isn't passed over is handled exactly as it would be without `--resume`.
 
 ## Other rules
 - What a converter loses counts only through `--keep`, and to break a tie. At equal cost, the route
@@ -57,9 +63,16 @@ None.
   disk is still full when it has ended and it wasn't over the limit.
 - If a converter's working files can't be removed, my document fails. If a killed run's can't, I'm
   told, and the run goes on. Another user's are left for that user's next run.
-- If the result's name is taken, the file fails, even if an earlier run made that result. So of two
+- If the result's name is taken, the file fails, unless `--resume` finds that it's done. So of two
   files with the same name, only the first is delivered to one folder. It fails too if another
   program takes the result's name or the note's during the run.
+- `--resume` looks at each file when its turn comes, so one that's named twice is passed over the
+  second time. A file isn't done if its note can't be read, or if I give `--keep` and its note has
+  no `Lost:` line.
+- `--without`, `--from`, `--timeout`, `--max-output` and a document's permissions bear on what a run
+  converts, and not on whether an earlier result is done.
+- A saved note is printed with whatever I've added to it, in whole lines that end in LF. Control
+  characters other than tabs are shown as U+FFFD.
 - A result's name has to be 9 bytes shorter than the disk allows, to leave room for its draft's.
 - An interrupted run, or a failing disk, can leave a hidden `.NAME.partial`, and beside it a note
   with no result. These are the only files that a later run replaces, whoever last wrote them. Any
