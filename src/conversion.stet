@@ -109,7 +109,7 @@ pub fn convert(
   claim if succeeds { delivery.deliver(note: result.1) returned _ }
 
   folder = io.Folder.open_or_create(into)
-  name = "{document.base_name()}.{request.to}"
+  name = document.result_name(request.to)
 
   // This saves waiting for a result that can't be kept.
   _ = delivery.check_name_is_free(folder, name)

@@ -6,9 +6,9 @@ import ./routes
 import ./wording
 
 // Every note begins with this, which is how one is told from a file of the user's.
-const note_heading = "Conversion note\n"
+pub const note_heading = "Conversion note\n"
 
-fn note_name(result_name: Str) -> Text { "{result_name}.note" }
+pub fn note_name(result_name: Str) -> Text { "{result_name}.note" }
 
 fn draft_name(result_name: Str) -> Text { ".{result_name}.partial" }
 

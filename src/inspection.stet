@@ -107,7 +107,7 @@ pub fn Inspector.reject(edit self, flaw: Flaw) {
 }
 
 // UTF-16 and many binary formats pass for UTF-8, apart from their zero bytes.
-fn clean_text(bytes: [u8]) -> Str? {
+pub fn clean_text(bytes: [u8]) -> Str? {
   text = try bytes.utf8()
   if text.has('\0') { none } else { text }
 }

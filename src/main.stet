@@ -14,6 +14,7 @@ import ./drawer { Converter, Drawer }
 import ./inspection { ByteLimit }
 import ./original { Unidentified }
 import ./pipeline { Conditions }
+import ./resume
 import ./routes { Request }
 import ./wording
 import ./working_folder { NotPrivate }
@@ -24,13 +25,16 @@ data Options {
   drawer: cli.File,  // the list of formats and converters
   into: cli.File?,  // the folder for the results and their notes
   plan: Bool,  // only show the routes
+  resume: Bool,  // pass over the files that are already done
   to: Text = "txt",  // the format to end in
   from: Text?,  // the format of the files, in place of what their opening bytes say
   keep: List<Text>,  // a feature that mustn't be lost
   without: List<Text>,  // a converter to leave out
   timeout: TimeLimit = 10m,  // how long one converter may take
   max_output: ByteLimit = 1_000_000_000,  // how much one converter may write
-} where plan == (into is none), "give either --into or --plan"
+}
+  where plan == (into is none), "give either --into or --plan",
+    not (resume and plan), "--resume goes with --into, and not with --plan"
 
 type Files = List<cli.File> where it.size > 0
 type TimeLimit = Duration where it > 0s, "has to be more than 0"
@@ -159,6 +163,10 @@ fn handle_file(file: cli.File, tools: Drawer, options: Options) {
   }
 
   into = options.into else return show_plan(document.name, request, tools)
+  if options.resume and resume.find_delivered(into.path(), document, request) is some(earlier) {
+    Console.print("{earlier.note}Delivered earlier: {printf.replace_control_chars(earlier.path)}\n")
+    return
+  }
 
   // Converters run in the drawer's folder, so that it can name the scripts that are kept beside it.
   conditions = Conditions {

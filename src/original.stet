@@ -14,9 +14,10 @@ pub data Original {
   mode: Int,                 // Its permissions, or those of the file that it links to.
 }
 
-pub fn Original.base_name(self) -> Str {
+// What its result in this format is called, in the results folder.
+pub fn Original.result_name(self, format: Str) -> Text {
   (before, after) = @name.cut_last('/')
-  after else before
+  "{after else before}.{format}"
 }
 
 // If the file was edited or replaced, as by a scanner that was still writing it, then neither a

@@ -12,11 +12,13 @@ pub spec fn loss_line(lost: [Text]) -> [u8] {
   "Lost: " + (if lost.is_empty() { "nothing" } else { lost.join(", ") }) + "\n"
 }
 
+pub fn file_line(file_name: Str) -> Text { "File: {printf.replace_control_chars(file_name)}\n" }
+
 // A few lines that say what the route does to the file, and all that it loses.
 pub fn route_summary(file_name: Str, request: Request, route: [Converter]) -> Text {
   claim result.bytes.contains(loss_line(routes.losses(route)))
 
-  var text = "File: {printf.replace_control_chars(file_name)}\n"
+  var text = file_line(file_name)
   text += "Route: {request.from} to {request.to}, at a cost of {routes.cost(route)}\n"
   for index, link in route {
     text += "  {index + 1}. {link.name} ({link.from} to {link.to}) "

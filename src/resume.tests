@@ -1,0 +1,196 @@
+// Runs the real main with --resume, on a simulated machine. test/resume.sh uses a real disk.
+import exec { Script }
+import file_details
+import io
+import server/scenarios {
+  CommandResult, main_host, read_file, read_file_bytes, remove_file, run_command, write_file,
+}
+import system { FileTime }
+import ./main
+
+with scenarios
+
+const picky_drawer = """
+  feature pages
+  feature page
+  format wp
+    begins "WP"
+  format txt
+    is text
+  converter picky
+    from wp
+    to txt
+    cost 1
+    loses nothing
+    run picky
+
+  """
+
+const rough_converter = """
+  converter rough
+    from wp
+    to txt
+    cost 4
+    loses pages
+    run rough
+  """
+
+fn in_office(scene: fn()) {
+  files: [(Str, [u8])] = [("drawer", picky_drawer), ("a", "WP first"), ("b", "WP odd")]
+  scenarios.run(main.main, autostart: false, files: files, () => {
+    Exec.register("picky", Script { steps: [:read_to_end, :stdout("all of it")] })
+    Exec.register("rough", Script { steps: [:read_to_end, :stdout("most of it")] })
+    scene()
+  })
+}
+
+fn convert(arguments: Str) -> CommandResult {
+  run_command("--drawer drawer --into out {arguments}")
+}
+
+fn resume(arguments: Str) -> CommandResult { convert("--resume {arguments}") }
+
+fn picky_note(file: Str) -> Text {
+  "File: {file}\nRoute: wp to txt, at a cost of 1\n"
+    + "  1. picky (wp to txt) loses nothing\nLost: nothing\n"
+}
+
+fn rough_note(file: Str) -> Text {
+  "File: {file}\nRoute: wp to txt, at a cost of 4\n  1. rough (wp to txt) loses pages\n"
+    + "Lost: pages\nPlanned around: picky failed: it exited with code 1\n"
+}
+
+fn delivered(note: Str, file: Str) -> Text { "{note}Delivered: out/{file}.txt\n\n" }
+
+fn earlier(note: Str, file: Str) -> Text { "{note}Delivered earlier: out/{file}.txt\n\n" }
+
+fn saved_files() -> List<List<u8>?> {
+  ["out/a.txt", "out/a.txt.note"].map(path => read_file_bytes(path))
+}
+
+fn expect_passed_over(arguments: Str, note: Str) {
+  (before, started) = (saved_files(), Exec.calls.size)
+  expect resume(arguments) == CommandResult { stdout: earlier(note, "a") }
+  expect saved_files() == before and Exec.calls.size == started
+}
+
+fn expect_refused_as_usual(arguments: Str) {
+  result = resume(arguments)
+  expect result.exit_code == 1 and result.stdout == "" and result == convert(arguments)
+}
+
+fn on_disk(change: fn() fails io.Error) {
+  main_host().run_function(() => change() catch e { panic("{e}") })
+}
+
+fn set_modified(path: Path, time: FileTime) {
+  on_disk(() => file_details.set_times(path, time, time))
+}
+
+test "a batch is picked up where it stopped, whatever has become of the drawer's routes" {
+  in_office(() => {
+    expect resume("a") == CommandResult { stdout: delivered(picky_note("a"), "a") }
+    Exec.register("picky", Script { code: 1 })
+    expect resume("a b").exit_code == 1
+
+    write_file("drawer", picky_drawer + rough_converter)
+    expect resume("a b") == CommandResult {
+      stdout: earlier(picky_note("a"), "a") + delivered(rough_note("b"), "b"),
+      stderr: "readable: b: picky failed: it exited with code 1\n",
+    }
+
+    write_file("drawer", "format wp\nbegins \"WP\"\nformat txt")
+    expect resume("b a")
+      == CommandResult { stdout: earlier(rough_note("b"), "b") + earlier(picky_note("a"), "a") }
+  })
+}
+
+test "--resume is a mistake with --plan" {
+  in_office(() => {
+    result = run_command("--drawer drawer --plan --resume a")
+    expect result.exit_code == 2 and result.stdout == ""
+    expect result.stderr.contains("--resume goes with --into")
+  })
+}
+
+test "the options for converting don't bear on what's done" {
+  in_office(() => {
+    expect convert("a").exit_code == 0
+    options = each("", "--without picky", "--from txt", "--max-output 1", "--keep pages")
+    expect_passed_over("a {options}", picky_note("a"))
+  })
+}
+
+test "a file that's done still has to be opened and identified" {
+  in_office(() => {
+    expect convert("a").exit_code == 0
+    if each(true, false) { remove_file("a") } else { write_file("drawer", "format txt") }
+    expect_refused_as_usual("a")
+  })
+}
+
+test "a file isn't done because one with a similar name is" {
+  in_office(() => {
+    (first, second) = each(("a", "other/a"), ("other/a", "a"), ("a", "./a"))
+    write_file("other/a", "WP another")
+    expect convert(first).exit_code == 0
+    expect_refused_as_usual(second)
+  })
+}
+
+test "a document may be as new as its result, but no newer" {
+  in_office(() => {
+    expect convert("a").exit_code == 0
+    set_modified("out/a.txt", FileTime.from_seconds(1000, 5))
+    nanos = each(4, 5, 6)
+    set_modified("a", FileTime.from_seconds(1000, nanos))
+    if nanos <= 5 { expect_passed_over("a", picky_note("a")) } else { expect_refused_as_usual("a") }
+  })
+}
+
+type Mishap = removed | made_a_link | made_a_folder
+
+test "the result and the note both have to be regular files" {
+  in_office(() => {
+    expect convert("a").exit_code == 0
+    name = each("a.txt", "a.txt.note")
+    mishap = each(Mishap.all)
+    on_disk(() => {
+      io.rename("out/{name}", "out/moved")
+      match mishap {
+        :removed => {}
+        :made_a_link => file_details.make_symlink("moved", "out/{name}")
+        :made_a_folder => io.make_folders("out/{name}")
+      }
+    })
+
+    expect_refused_as_usual("a")
+  })
+}
+
+test "the note has to be text, and begin as this program's do" {
+  in_office(() => {
+    expect convert("a").exit_code == 0
+    note = "Conversion note\n" + picky_note("a")
+    write_file(
+      "out/a.txt.note",
+      each(
+        concat([""]),
+        concat([picky_note("a")]),
+        concat(["Conversion notes\n", picky_note("a")]),
+        concat(["Conversion note\n", picky_note("ab"), "File: a\n"]),
+        concat([note, [0xff]]),
+        concat([note, [0]]),
+      ),
+    )
+    expect_refused_as_usual("a")
+  })
+}
+
+test "a note that can't be read isn't taken on trust" {
+  in_office(() => {
+    expect convert("a").exit_code == 0
+    on_disk(() => file_details.chmod("out/a.txt.note", 0o200))
+    expect_refused_as_usual("a")
+  })
+}
