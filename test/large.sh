@@ -46,6 +46,8 @@ mkdir many
 for n in $(seq 200); do echo "letter $n" > "many/$n"; done
 (ulimit -n 64 && "$PROGRAM" --drawer drawer --into batch --from f0 --to f2 many/* > /dev/null)
 for n in $(seq 200); do cmp "many/$n" "batch/$n.f2"; done
+(ulimit -n 64 && "$PROGRAM" --drawer drawer --into batch --resume --from f0 --to f2 many/* > again)
+[ "$(grep -c '^Delivered earlier: ' again)" = 200 ]
 
 # The default limit on output, to the byte. The second converter keeps it off the disk.
 cat > drawer <<'END'
