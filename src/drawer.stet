@@ -102,10 +102,9 @@ fn split_sections(text: Str) -> List<Section> {
   sections
 }
 
-fn is_name(text: Str) -> Bool {
-  not text.is_empty()
-    and text.bytes.all(byte => byte.is_letter() or byte.is_digit() or byte is '-' | '_')
-}
+pub fn is_name_byte(byte: u8) -> Bool { byte.is_letter() or byte.is_digit() or byte is '-' | '_' }
+
+fn is_name(text: Str) -> Bool { not text.is_empty() and text.bytes.all(is_name_byte) }
 
 fn Section.declared_twice(self) -> Mistake {
   @heading.mistake("the {@heading.key} {@heading.value} is declared twice")

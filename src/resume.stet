@@ -24,6 +24,10 @@ fn look_in(folder: io.Folder, document: Original, request: Request) -> Delivered
   if stat.kind is not :file or document.stat.modified > stat.modified { return none }
 
   note = try read_note(folder, name, document.name)
+
+  // The earlier run may have required less than this one does.
+  if not request.keep.all(feature => wording.shows_kept(note, feature)) { return none }
+
   Delivered { path: folder.name_of(name), note }
 }
 

@@ -121,6 +121,29 @@ test "the options for converting don't bear on what's done" {
   })
 }
 
+test "a result that lost what's now required doesn't count as delivered" {
+  in_office(() => {
+    write_file("drawer", picky_drawer + rough_converter)
+    Exec.register("picky", Script { code: 1 })
+    expect convert("a").exit_code == 0
+
+    write_file("drawer", picky_drawer + each("", rough_converter))
+    expect_passed_over("a --keep page", rough_note("a"))
+    expect_refused_as_usual("a --keep pages")
+    expect_refused_as_usual("a --keep page --keep pages")
+  })
+}
+
+test "writing on a note doesn't hide a loss" {
+  in_office(() => {
+    expect convert("a").exit_code == 0
+    losses = each("", "Lost: pages (ask why)\n", "Lost: pages\r\n", "Lost: time\nLost: pages\n")
+    write_file("out/a.txt.note", "Conversion note\nFile: a\n{losses}")
+    expect_refused_as_usual("a --keep pages")
+    expect resume("a").exit_code == 0
+  })
+}
+
 test "a file that's done still has to be opened and identified" {
   in_office(() => {
     expect convert("a").exit_code == 0

@@ -41,6 +41,17 @@ pub fn note(file_name: Str, request: Request, route: [Converter], breakdowns: [B
   text
 }
 
+// Whether a saved note shows that its route didn't lose this feature. The user may have written on
+// it, so every line of losses counts, however its names are set apart.
+pub fn shows_kept(saved_note: Str, feature: Str) -> Bool {
+  lists = saved_note.lines().filter_map(line => line.strip_prefix("Lost: "))
+  not lists.is_empty() and not lists.any(list => mentions(list, feature))
+}
+
+fn mentions(list: Str, name: Str) -> Bool {
+  list.bytes.split_where(byte => not drawer.is_name_byte(byte)).any(word => word == name.bytes)
+}
+
 pub fn describe(breakdown: Breakdown) -> Text {
   earlier = breakdown.earlier.map(link => link.name)
   after = if earlier.is_empty() { "" } else { " after {earlier.join(", ")}" }

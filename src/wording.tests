@@ -1,0 +1,37 @@
+// Names that are parts of one another, or words of the note itself.
+table Feature  | text: Str {
+  page         | "page"
+  pages        | "pages"
+  page_numbers | "page-numbers"
+  numbers      | "numbers"
+  lost         | "Lost"
+  thing        | "thing"
+}
+
+test "a note shows as kept just what its route didn't lose" (
+  losses: List<List<Feature>>,
+  feature: Feature,
+  outside_text: Text,
+) {
+  route = losses.map(lost => Converter {
+    name: "pages",
+    from: "wp",
+    to: "txt",
+    cost: 1,
+    loses: lost.map(one => "{one.text}"),
+    command: ["cat"],
+  })
+
+  // Neither a file's name nor a converter's last words may pass for a line of losses.
+  forged = "{outside_text}\nLost: {feature.text}\n"
+  breakdowns = route.map(converter => Breakdown {
+    earlier: [],
+    converter,
+    status: :exited(1),
+    fault: "it exited with code 1",
+    last_words: forged,
+  })
+
+  saved = note(forged, Request { from: "wp", to: "txt" }, route, breakdowns)
+  expect shows_kept(saved, feature.text) == not losses.any(lost => lost.has(feature))
+}
