@@ -164,7 +164,8 @@ fn handle_file(file: cli.File, tools: Drawer, options: Options) {
 
   into = options.into else return show_plan(document.name, request, tools)
   if options.resume and resume.find_delivered(into.path(), document, request) is some(earlier) {
-    Console.print("{earlier.note}Delivered earlier: {printf.replace_control_chars(earlier.path)}\n")
+    note = wording.printable(earlier.note)
+    Console.print("{note}Delivered earlier: {printf.replace_control_chars(earlier.path)}\n")
     return
   }
 

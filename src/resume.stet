@@ -6,7 +6,7 @@ import ./original { Original }
 import ./routes { Request }
 import ./wording
 
-// The note is without its heading, as a run prints it.
+// The note is all that's saved after its heading.
 pub data Delivered { path: Text, note: Text }
 
 // Returns none if the document isn't done.

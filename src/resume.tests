@@ -134,6 +134,20 @@ test "a result that lost what's now required doesn't count as delivered" {
   })
 }
 
+test "what the user adds to a note is printed, safely and in whole lines" {
+  in_office(() => {
+    expect convert("a").exit_code == 0
+    (added, shown) = each(
+      ("\nSee\t§ 112.\n\n", "\nSee\t§ 112.\n\n"),
+      ("Checked", "Checked\n"),
+      ("Checked\r\n", "Checked\n"),
+      ("\u{1b}[2J\rGone\n", "\u{fffd}[2J\u{fffd}Gone\n"),
+    )
+    write_file("out/a.txt.note", "Conversion note\n" + picky_note("a") + added)
+    expect_passed_over("a", picky_note("a") + shown)
+  })
+}
+
 test "writing on a note doesn't hide a loss" {
   in_office(() => {
     expect convert("a").exit_code == 0

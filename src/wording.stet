@@ -52,6 +52,16 @@ fn mentions(list: Str, name: Str) -> Bool {
   list.bytes.split_where(byte => not drawer.is_name_byte(byte)).any(word => word == name.bytes)
 }
 
+// A saved note in whole lines that are safe to print. One that nobody has written on is unchanged.
+pub fn printable(saved_note: Str) -> Text {
+  var text = ""
+  for line in saved_note.lines() {
+    text += line.split('\t').map(part => printf.replace_control_chars(part)).join("\t") + "\n"
+  }
+
+  text
+}
+
 pub fn describe(breakdown: Breakdown) -> Text {
   earlier = breakdown.earlier.map(link => link.name)
   after = if earlier.is_empty() { "" } else { " after {earlier.join(", ")}" }

@@ -8,7 +8,7 @@ table Feature  | text: Str {
   thing        | "thing"
 }
 
-test "a note shows as kept just what its route didn't lose" (
+test "a note is printed again unchanged, and shows as kept just what its route didn't lose" (
   losses: List<List<Feature>>,
   feature: Feature,
   outside_text: Text,
@@ -33,5 +33,6 @@ test "a note shows as kept just what its route didn't lose" (
   })
 
   saved = note(forged, Request { from: "wp", to: "txt" }, route, breakdowns)
+  expect printable(saved) == saved
   expect shows_kept(saved, feature.text) == not losses.any(lost => lost.has(feature))
 }
