@@ -5,6 +5,10 @@
   ticket's three conditions it's done, but it would then count as delivered, against rule 1. So it
   isn't passed over, and fails with "it already exists". What it lost is taken from its note, even
   if the drawer now declares other losses for those converters.
+- Should `--resume` sync the results folder before it says `Delivered earlier`? It only reads. So if
+  a run was killed, or its disk failed, just as a result appeared, a power cut soon afterward can
+  still undo that result, and the next run converts the file again. A sync would need one more
+  exception in src/main.stet's claim on file calls, which the ticket doesn't call for.
 
 ## Rules that must always hold
 1. My document never goes through a converter that's declared to lose something that I require.

@@ -3,8 +3,10 @@ import exec { Script }
 import file_details
 import io
 import server/scenarios {
-  CommandResult, main_host, read_file, read_file_bytes, remove_file, run_command, write_file,
+  CommandResult, main_host, read_file, read_file_bytes, remove_file, run_command, start_command,
+  write_file,
 }
+import sim
 import system { FileTime }
 import ./main
 
@@ -224,10 +226,92 @@ test "the note has to be text, and begin as this program's do" {
   })
 }
 
+test "a results folder that's been made read-only is still looked in" {
+  in_office(() => {
+    expect convert("a").exit_code == 0
+    on_disk(() => file_details.chmod("out", 0o555))
+    expect_passed_over("a", picky_note("a"))
+  })
+}
+
 test "a note that can't be read isn't taken on trust" {
   in_office(() => {
     expect convert("a").exit_code == 0
     on_disk(() => file_details.chmod("out/a.txt.note", 0o200))
     expect_refused_as_usual("a")
+  })
+}
+
+fn expect_to_finish_batch() {
+  files: List<Text> = ["a", "b"]
+  done = files.filter(file => read_file("out/{file}.txt") is not none)
+  records = files.map(file => {
+    if done.has(file) { earlier(picky_note(file), file) } else { delivered(picky_note(file), file) }
+  })
+
+  started = Exec.calls.size
+  expect resume("a b") == CommandResult { stdout: records.join("") }
+  expect Exec.calls.size == started + files.size - done.size
+
+  // Passing over syncs nothing, so a power cut can still undo a rename that the stopped run didn't
+  // get to sync. That leaves the draft, and the next run converts the file again.
+  for file in files {
+    result = read_file("out/{file}.txt")
+    was_undone = result is none and read_file("out/.{file}.txt.partial") == "all of it"
+    expect result == "all of it" or (done.has(file) and was_undone)
+  }
+}
+
+test "whatever stops a batch, --resume converts just the files that have no result" {
+  in_office(() => {
+    _ = simulate(() => resume("a b"))
+    Exec.register("picky", Script { steps: [:read_to_end, :stdout("all of it")] })
+    expect_to_finish_batch()
+    expect_to_finish_batch()
+  })
+}
+
+test "wherever a signal lands, a file that's done isn't said to be in the way" {
+  in_office(() => {
+    expect convert("a b").exit_code == 0
+    operation = each(1..=50)
+    process = start_command("--drawer drawer --into out --resume a b")
+    (_, was_signaled) = sim.pause_at_file_operation(
+      operation,
+      1m,
+      () => process.wait_for_exit(1m),
+      _ => process.signal(:term),
+    )
+
+    if operation == 50 { expect was_signaled is none }  // So no operation was left out.
+    expect process.stderr().lines().all(line => line.ends_with(": interrupted"))
+    expect Exec.calls.size == 2
+  })
+}
+
+test "of two runs at once, one delivers, and neither prints a note that a killed run left" {
+  in_office(() => {
+    write_file("out/a.txt.note", "Conversion note\n" + rough_note("a"))
+    write_file("out/.a.txt.partial", "most")
+    operation = each(1..=80)
+    (first, second) =
+      sim.pause_at_file_operation(operation, 500ms, () => resume("a"), _ => resume("a"))
+
+    if operation == 80 { expect second is none }  // So no operation was left out.
+    winner = CommandResult { stdout: delivered(picky_note("a"), "a") }
+    other = second else {
+      expect first == winner
+      return
+    }
+
+    expect first == winner or other == winner
+
+    loser = if first == winner { other } else { first }
+    expect loser == CommandResult { stdout: earlier(picky_note("a"), "a") }
+      or ["out/a.txt", "out/a.txt.note"].any(path => {
+        loser == CommandResult { exit_code: 1, stderr: "readable: a: {path}: it already exists\n" }
+      })
+
+    expect_passed_over("a", picky_note("a"))
   })
 }
