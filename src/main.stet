@@ -108,6 +108,16 @@ claim before conversion.convert(document, request, tools, _, _, _) {
   is_as_asked(request, tools.converters) and request.from == document.format
 }
 
+// Whether a file is done is judged by all that this run requires, and by this document's own time.
+claim before resume.find_delivered(_, document, request) {
+  any cli.read<Options> returned options {
+    options.resume and request.to == options.to and request.keep == options.keep
+  }
+    and last original.examine returned examined
+    and examined.name == document.name
+    and examined.stat == document.stat
+}
+
 // The permissions that its result is held to are this document's, and not an earlier one's.
 claim before conversion.convert(document, _, _, _, _, _) {
   last original.examine returned examined and examined.mode == document.mode
@@ -154,6 +164,15 @@ fn show_plan(file_name: Str, request: Request, tools: Drawer) {
 }
 
 fn handle_file(file: cli.File, tools: Drawer, options: Options) {
+  // A file that's passed over starts no converter, and nothing is written for it.
+  claim if resume.find_delivered returned some(_) { succeeds and conversion.convert never called }
+
+  claim never uses files except [files.read, conversion.convert]
+  claim never uses programs except [conversion.convert]
+
+  // Any other is converted as usual.
+  claim after resume.find_delivered returned none { conversion.convert called }
+
   document = original.examine(file, tools.formats, options.from)
   request = Request {
     from: document.format,
