@@ -7,9 +7,9 @@ Four bugs were found, all with the built program and real converters.
 files. Times from 1960 to 2400, and 1 ns apart. Bad options, and a pipe as the document or the
 drawer. Converters that hang, stop, flood, leave helpers, ask for the terminal, or write 100,000
 files or 3,000 nested folders. Ctrl-C, `nohup` and a suspended run. A kill at each `unlinkat`,
-`mkdirat`, `renameat2`, `flock` and `fsync` of a run, and then `--resume`, which always gave the
-whole result. Four runs into one folder, 60 runs side by side, and a results folder of 200,000
-files. **Not tried:** a second user, a full disk, a network drive and a power cut.
+`mkdirat`, `renameat2` and `flock` of a run, and then `--resume`, which always gave the whole
+result. Four runs into one folder, 60 runs side by side, and a results folder of 200,000 files.
+**Not tried:** a second user, a full disk, a network drive and a power cut.
 
 The cases below use this drawer, with `readable` short for `readable --drawer drawer --into out`:
 
