@@ -107,3 +107,110 @@ Each of these was seen, and is as the ticket, README.md or NOTES.md has it, or i
   removes it, and neither README.md nor NOTES.md mentions it.
 - **Replanning is slow in a very large drawer.** With a converter between every two formats, and all
   but the first step failing, one file took 1.4 s for 15 formats, 24 s for 30, and over 100 s for 45.
+
+## 2027-01-07, second review, of 702152c
+The code is as it was for the review above, whose findings aren't repeated. Three more bugs were
+found, with the built program and real converters. Bugs 1 and 3 were only seen by making one system
+call fail with strace, and not on a machine that was really short of memory or had a bad disk.
+
+**Tried, with no fault found.** 3,000 random drawers that mix pipes, `{in}`, `{out}` and `{outdir}`,
+checked against a separate model for each route, tie, blame, `Lost:` line and byte of the result. A
+document of 2.85 GB, and 3,000 files with 40 descriptors, each in 15 MB of memory. A converter that
+takes 11 minutes, with and without a longer `--timeout`. Slow readers, helpers in another process
+group, and launchers that exit before their input is read. Links as the document and the results
+folder, `--into .`, `/dev/stdin` as the document, and the program as its own converter. Closed or
+full standard streams, an ignored SIGCHLD, every `ulimit -n` from 4 to 32, and the program replaced
+during a run. Working files with their permissions taken away, in a run without root's rights.
+
+A four-stage chain was also run about 850 times, each with one system call made to fail. That
+included a full disk at each write, which never gave a short result. It found bugs 1 and 3.
+**Not tried:** a second user, a disk that's really full, a network drive and a power cut.
+
+The cases use the drawer and the short `readable` of the review above, with this added:
+
+```
+feature caps
+converter lossy
+  from doc
+  to txt
+  cost 9
+  loses caps
+  run tr A-Z a-z
+```
+
+### Bugs, worst first
+**1. If a write to the next converter fails for want of memory, a cut-off result is delivered as
+whole.** Declare a format `mid`, and in place of `c`, chain `cat` (doc to mid) and `cat` (mid to
+txt). Only the program's own second write fails, and neither converter sees an error.
+
+```sh
+{ echo DOC; seq 30000; } > a
+strace -o trace -e inject=write:error=ENOMEM:when=2 readable a
+```
+
+- Right: the file fails. NOTES.md says so of running out of memory, and rule 6 says that a result is
+  whole or absent.
+- Seen, five times out of five: `out/a.txt` has 65,536 of the 168,898 bytes, with `Lost: nothing`,
+  no warning and exit code 0. `--resume` then calls it done. An EIO at the last read of a
+  converter's output also gave a short result.
+
+**2. If the results folder is renamed during a conversion, the result is said to be where it
+isn't.** Give `c` the command `sh -c 'sleep 2; cat'`.
+
+```sh
+echo DOC Hello > a
+(sleep 1; mv out monday) & readable a
+```
+
+- Right: the result is at the path that's printed, or the file fails. What a run prints is kept as
+  the record of the batch.
+- Seen: `Delivered: out/a.txt` and exit code 0, but there's no `out`. The result is in `monday`.
+- With `sh -c 'sleep 2; cat "$1"' sh {in}`, and `mkdir out` after the `mv`, `c` is also blamed for
+  losing its input file. The lossy result goes into `monday`, and `out` stays empty.
+
+**3. A fault of the machine is blamed on a healthy converter, and the lossy route is taken.** Here
+the sixth open of the document fails once, as it might on a network drive.
+
+```sh
+echo DOC Hello > a
+strace -o trace -P a -e inject=openat2:error=EIO:when=6 readable a
+```
+
+- Right: the file fails, as it does when the first open fails. Nothing is wrong with `c`, so rule 2
+  doesn't let a dearer route be taken.
+- Seen: `c failed: it couldn't start: the system reported an error`, and then `doc hello` is
+  delivered, with `Lost: caps` and exit code 0.
+- An ENOMEM when the program reads a converter's output does the same, which NOTES.md rules out in
+  so many words. The converter is said to have been "killed by signal 13", or to have "exited with
+  part of its work still running".
+
+### For the owner to decide
+Each of these was seen, and is as README.md or NOTES.md has it, or isn't ruled out.
+
+- **A document that's private only by its folder gives a result that anyone can read.** A 644 file
+  in a 700 folder gave a 644 result in a new 755 folder.
+- **Some mistakes in the setup send every file down the lossy route, with exit code 0.** The note
+  does name the failure.
+  - `run cat # plain` passes `#` and `plain` as arguments, though commands are "quoted as in a
+    shell".
+  - A drawer that's reached through a link looks for `./script` beside the link.
+- **A converter that meets a full disk elsewhere is blamed,** as for its own temporary files.
+  `tee /dev/full` led to the lossy route. README.md says that a full disk isn't a converter's
+  failure, while NOTES.md says that only of its output file.
+- **A slow results disk counts against the converter's time.** With 0.1 s added to each write and
+  `--timeout 2s`, `cat` "ran out of time" on 2.7 MB.
+- **`--max-output` doesn't protect the disk in two cases.** With a limit of 1,000 bytes, a converter
+  wrote 200 MB beside `{in}` and went well. Another wrote 200 MB to `{out}` while the run was
+  suspended, and only failed once it was resumed.
+- **A route that works can be given up.** After three converters that each cut the document short,
+  the last step was left out, and the file had "no route", though a fourth would have fed it well.
+- **A converter that isn't installed is only reported when those before it have finished,** and they
+  then run again. One step of 3 s, before three missing converters and a good one, took 12 s.
+- **A helper that's still running 2 s after its converter exits is killed with no SIGTERM,** so its
+  temporary files stay. Helpers of a converter that's stopped did get to clean up.
+- **Whoever holds a lock on the results folder holds up the run,** whatever `--timeout` says.
+  `flock out readable a`, as one might write for cron, waits for itself. It says so after 10 s.
+- **Results can be converted again as documents.** A second `--resume --from doc --into d d/*` made
+  `a.txt.txt` and `a.txt.note.txt`.
+- **A full standard output gives exit code 101,** which README.md doesn't list. The files were
+  delivered.
