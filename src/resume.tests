@@ -187,6 +187,36 @@ test "a document may be as new as its result, but no newer" {
   })
 }
 
+test "a file isn't done once an older version has replaced it" {
+  in_office(() => {
+    expect convert("a").exit_code == 0
+    write_file("a", "WP other")
+    set_modified("a", FileTime.from_seconds(1000, 0))
+    expect_refused_as_usual("a")
+  })
+}
+
+fn edit_note(old_text: Str, new_text: Str) {
+  note = read_file("out/a.txt.note") else panic("it was delivered")
+  write_file("out/a.txt.note", note.replace(old_text, new_text))
+}
+
+test "a file isn't done once its result is emptied, or its note has no line of losses" {
+  in_office(() => {
+    expect convert("a").exit_code == 0
+    if each(true, false) { write_file("out/a.txt", "") } else { edit_note("Lost: nothing\n", "") }
+    expect_refused_as_usual("a")
+  })
+}
+
+test "a result isn't done if its note doesn't say what it was made from" {
+  in_office(() => {
+    write_file("out/a.txt", "all of it")
+    write_file("out/a.txt.note", "Conversion note\n" + picky_note("a"))
+    expect_refused_as_usual("a")
+  })
+}
+
 type Mishap = removed | made_a_link | made_a_folder
 
 test "the result and the note both have to be regular files" {
