@@ -196,9 +196,10 @@ test "a file isn't done once an older version has replaced it" {
   })
 }
 
+fn saved_note() -> Text { read_file("out/a.txt.note") else panic("it was delivered") }
+
 fn edit_note(old_text: Str, new_text: Str) {
-  note = read_file("out/a.txt.note") else panic("it was delivered")
-  write_file("out/a.txt.note", note.replace(old_text, new_text))
+  write_file("out/a.txt.note", saved_note().replace(old_text, new_text))
 }
 
 test "a file isn't done once its result is emptied, or its note has no line of losses" {
@@ -268,6 +269,108 @@ test "a note that can't be read isn't taken on trust" {
   in_office(() => {
     expect convert("a").exit_code == 0
     on_disk(() => file_details.chmod("out/a.txt.note", 0o200))
+    expect_refused_as_usual("a")
+  })
+}
+
+fn copy_input(_program: Str) -> u8 {
+  io.write_stdout(io.read_stdin()) catch _ { return 1 }
+  0
+}
+
+// Here a result is a copy of what it was made from.
+fn with_copier(document: [u8], scene: fn()) {
+  files: [(Str, [u8])] = [("drawer", picky_drawer), ("a", document)]
+  scenarios.run(main.main, autostart: false, files: files, other_programs: copy_input, scene)
+}
+
+type Event =
+  | touch_document
+  | change_byte(Percent)
+  | add_byte
+  | drop_byte
+  | restore_document
+  | correct_result
+  | empty_result
+  | add_to_note
+  | remove_losses
+
+type Percent = Int where 0 <= it <= 100
+type Events = List<(Event, u32)> where it.size <= 5
+
+test "whatever happens, a file is done just if it has the bytes that a usable result was made from" (
+  is_long: Bool,
+  events: Events,
+) {
+  converted = concat(["WP", " word".repeat(if is_long { 30_000 } else { 3 })])
+  with_copier(converted, () => {
+    expect convert("a").exit_code == 0
+    var document = copy converted, note = picky_note("a"), is_empty = false
+    for (event, date) in events {
+      match event {
+        :touch_document => {}
+        :change_byte(percent) => document[2 + (document.size - 3) * percent / 100] = '?'
+        :add_byte => document.push('.')
+        :drop_byte => _ = document.pop()
+        :restore_document => document = copy converted
+        :correct_result | :empty_result => {
+          is_empty = event is :empty_result
+          write_file("out/a.txt", if is_empty { "" } else { "Corrected." })
+        }
+        :add_to_note => {
+          write_file("out/a.txt.note", "{saved_note()}Checked.\n")
+          note += "Checked.\n"
+        }
+        :remove_losses => {
+          edit_note("Lost: nothing\n", "")
+          note = note.replace("Lost: nothing\n", "")
+        }
+      }
+
+      write_file("a", document)
+      set_modified("a", FileTime.from_seconds(date, 0))
+      if document == converted and not is_empty and note.contains("Lost: ") {
+        expect_passed_over("a", note)
+      } else {
+        expect_refused_as_usual("a")
+      }
+    }
+  })
+}
+
+test "whenever a document is saved during its run, only the version that was converted is done" {
+  with_copier("WP first", () => {
+    operation = each(1..=90)
+    (_, was_saved) = sim.pause_at_file_operation(
+      operation,
+      1m,
+      () => convert("a"),
+      _ => write_file("a", "WP the second"),
+    )
+
+    if operation == 90 { expect was_saved is none }  // So no operation was left out.
+    converted = read_file("out/a.txt") else return
+    for version in ["WP the second", "WP first"] {
+      write_file("a", version)
+      expect resume("a").stdout.contains("Delivered earlier") == (version == converted)
+    }
+  })
+}
+
+test "wherever a run is killed, its note doesn't vouch for a file that takes the result's name" {
+  with_copier("WP first", () => {
+    operation = each(1..=90)
+    process = start_command("--drawer drawer --into out a")
+    (_, was_killed) = sim.pause_at_file_operation(
+      operation,
+      1m,
+      () => process.wait_for_exit(1m),
+      _ => process.signal(:kill),
+    )
+
+    if operation == 90 { expect was_killed is none }  // So no operation was left out.
+    if read_file("out/a.txt") is not none { return }
+    write_file("out/a.txt", "another client's text")
     expect_refused_as_usual("a")
   })
 }
