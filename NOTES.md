@@ -1,14 +1,7 @@
 # Notes
 
 ## Open questions about the spec
-- Should `--resume` pass over a result that lost something which `--keep` now requires? By the
-  ticket's three conditions it's done, but it would then count as delivered, against rule 1. So it
-  isn't passed over, and fails with "it already exists". What it lost is taken from its note, even
-  if the drawer now declares other losses for those converters.
-- Should `--resume` sync the results folder before it says `Delivered earlier`? It only reads. So if
-  a run was killed, or its disk failed, just as a result appeared, a power cut soon afterward can
-  still undo that result, and the next run converts the file again. A sync would need one more
-  exception in src/main.stet's claim on file calls, which the ticket doesn't call for.
+None.
 
 ## Rules that must always hold
 1. My document never goes through a converter that's declared to lose something that I require.
@@ -27,6 +20,7 @@
 11. Clearing up removes nothing else, even where a converter has left a link.
 12. Passing over a file starts no converter, and changes neither its result nor its note.
 13. A file that isn't passed over is handled exactly as it would be without `--resume`.
+14. `Delivered earlier` never stands for a result that was made from other contents.
 
 ## Other rules
 - What a converter loses counts only through `--keep`, and to break a tie. At equal cost, the route
@@ -71,12 +65,15 @@
   files with the same name, only the first is delivered to one folder. It fails too if another
   program takes the result's name or the note's during the run.
 - `--resume` looks at each file when its turn comes, so one that's named twice is passed over the
-  second time. A file isn't done if its note can't be read, or if I give `--keep` and its note has
-  no `Lost:` line.
+  second time. A file isn't done if it or its note can't be read to the end. What a result lost is
+  taken from its note, even if the drawer now declares other losses for those converters.
+- `--resume` only reads, and syncs nothing. So if a run was killed just as a result appeared, a
+  power cut soon afterward can still undo that result, and the next run converts the file again.
 - `--without`, `--from`, `--timeout`, `--max-output` and a document's permissions bear on what a run
   converts, and not on whether an earlier result is done.
 - A saved note is printed with whatever I've added to it, in whole lines that end in LF. Control
-  characters other than tabs are shown as U+FFFD.
+  characters other than tabs are shown as U+FFFD. Only its first `SHA-256 of the document:` line
+  counts, and only that one isn't printed.
 - A result's name has to be 9 bytes shorter than the disk allows, to leave room for its draft's.
 - An interrupted run, or a failing disk, can leave a hidden `.NAME.partial`, and beside it a note
   with no result. These are the only files that a later run replaces, whoever last wrote them. Any

@@ -114,7 +114,7 @@ fn copy_checked(document: Original, tools: Drawer, output: io.File) {
   claim if succeeds { last Inspector.flaw_at_end returned none }
 
   var inspector = Inspector(tools.format(document.format) else panic("its format is declared"))
-  io.open(document.path).read_with(chunk => {
+  document.open().read_with(chunk => {
     if inspector.add(chunk) is some(flaw) { fail BadOriginal { flaw } }
     output.add(chunk)
   })

@@ -101,11 +101,20 @@ pub fn convert(
   }
 
   // The note begins with the summary of the route that made the result.
-  claim before delivery.deliver(_, _, product, note, _) {
+  claim before delivery.deliver(_, _, product, note, _, _) {
     wording.route_summary(document.name, request, product.route).bytes.is_prefix_of(note)
   }
 
-  claim before delivery.deliver(_, _, _, _, document_mode) { document_mode == document.mode }
+  // It's saved with this document's fingerprint, which is taken before any converter reads it.
+  claim before Original.fingerprint(source) {
+    identical(source, document) and attempt.run never called
+  }
+
+  claim before delivery.deliver(_, _, _, _, fingerprint, _) {
+    any Original.fingerprint returned taken { taken == fingerprint }
+  }
+
+  claim before delivery.deliver(_, _, _, _, _, document_mode) { document_mode == document.mode }
   claim if succeeds { delivery.deliver(note: result.1) returned _ }
 
   folder = io.Folder.open_or_create(into)
@@ -113,6 +122,9 @@ pub fn convert(
 
   // This saves waiting for a result that can't be kept.
   _ = delivery.check_name_is_free(folder, name)
+
+  // Each attempt ends by checking that the document is still the one that this was taken from.
+  fingerprint = document.fingerprint()
 
   // A converter can only fail so often, so the routes run out in the end.
   var remaining = request, breakdowns = List<Breakdown>()
@@ -140,7 +152,7 @@ pub fn convert(
     match attempt.run(route, document, tools, into, conditions) {
       :finished(product) => {
         note = wording.note(document.name, request, product.route, breakdowns)
-        delivery.deliver(folder, name, product, note, document.mode)
+        delivery.deliver(folder, name, product, note, fingerprint, document.mode)
         return (folder.name_of(name), note)
       }
       :broke_down(breakdown) => {

@@ -10,7 +10,7 @@ pub const note_heading = "Conversion note\n"
 
 pub fn note_name(result_name: Str) -> Text { "{result_name}.note" }
 
-fn draft_name(result_name: Str) -> Text { ".{result_name}.partial" }
+pub fn draft_name(result_name: Str) -> Text { ".{result_name}.partial" }
 
 // Fails if delivering under this name would replace anything but the note of an unfinished
 // delivery, and returns whether there's such a note. It's told by the draft that's still beside it.
@@ -44,13 +44,21 @@ spec fn is_as_private(mode: Int?, document_mode: Int) -> Bool {
   mode is some(bits) and (bits & 0o077 & ~document_mode) == 0
 }
 
-pub fn deliver(folder: io.Folder, name: Str, product: Product, note: Str, document_mode: Int) {
+pub fn deliver(
+  folder: io.Folder,
+  name: Str,
+  product: Product,
+  note: Str,
+  fingerprint: Str,
+  document_mode: Int,
+) {
   // The note lists what's lost by the route that made this product.
   proved require note.bytes.contains(wording.loss_line(routes.losses(product.route)))
 
   // That note is on the disk before the result appears.
   claim before io.Folder.save_new(_, _, saved, _, durable) {
-    durable and saved == note_heading.bytes + note.bytes
+    durable
+      and saved == note_heading.bytes + note.bytes + wording.fingerprint_line(fingerprint).bytes
   }
 
   claim before io.Folder.rename_new(_, _, delivered, _, _) {
@@ -116,7 +124,8 @@ pub fn deliver(folder: io.Folder, name: Str, product: Product, note: Str, docume
     folder.sync()  // So that a power cut can't leave the note without its draft.
 
     // The copy may have taken minutes, so either name may have been taken since the check.
-    folder.save_new(note_name(name), note_heading + note, mode: mode)
+    saved_note = note_heading + note + wording.fingerprint_line(fingerprint)
+    folder.save_new(note_name(name), saved_note, mode: mode)
     folder.rename_new(draft, name) catch io.Error { reason: :exists, .. } {
       folder.remove(note_name(name))  // Another program took the name, so this isn't its note.
       fail folder.error(name, :exists)

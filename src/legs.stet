@@ -141,7 +141,7 @@ fn run_leg(
       work.write_input(file)
       source = work.input_path
     } else if leg[0].reads_file() {
-      work.write_input(io.open(document.path))
+      work.write_input(document.open())
       document.check_unchanged()  // Or the copy may be torn.
       source = work.input_path
     }

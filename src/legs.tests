@@ -246,7 +246,7 @@ test "a converter that finds the disk full isn't blamed, unless it's over the li
 
 test "a document that's rewritten as it's copied is never seen in part" {
   with_chain([Link { reads_file: true }], () => {
-    operation = each(1..=120)
+    operation = each(1..=140)
     (result, was_rewritten) = sim.pause_at_file_operation(
       operation,
       1m,
@@ -254,7 +254,7 @@ test "a document that's rewritten as it's copied is never seen in part" {
       _ => write_file("doc", "DO"),
     )
 
-    if operation == 120 { expect was_rewritten is none }  // So no operation was left out.
+    if operation == 140 { expect was_rewritten is none }  // So no operation was left out.
 
     // Only a run that found it short from the start may pass that on.
     if read_file("seen/0") == "DO" { expect not result.stderr.contains("changed") }

@@ -108,14 +108,13 @@ claim before conversion.convert(document, request, tools, _, _, _) {
   is_as_asked(request, tools.converters) and request.from == document.format
 }
 
-// Whether a file is done is judged by all that this run requires, and by this document's own time.
+// Whether a file is done is judged by all that this run requires, and by this very document.
 claim before resume.find_delivered(_, document, request) {
   any cli.read<Options> returned options {
     options.resume and request.to == options.to and request.keep == options.keep
   }
     and last original.examine returned examined
-    and examined.name == document.name
-    and examined.stat == document.stat
+    and identical(examined, document)
 }
 
 // The permissions that its result is held to are this document's, and not an earlier one's.

@@ -84,6 +84,12 @@ const direct_route = """
 
   """
 
+// The second part is what sha256sum prints for a.wpd.
+fn as_saved(note: Str) -> Text {
+  "Conversion note\n{note}SHA-256 of the document: "
+    + "8d4d87b8a8e14187b4aad71188fab80d714885c3b676abcbbb007177ff4ecf71\n"
+}
+
 test "a plan shows the cheapest route that's allowed" {
   in_office(() => {
     expect plan("a.wpd") == CommandResult { stdout: cheapest_route + "\n" }
@@ -125,7 +131,7 @@ test "a note says what was required and what was left out" {
   in_office(() => {
     expect convert("a.wpd --keep page-numbers --without unrtf --without wpd2rtf").exit_code == 0
     expect read_file("out/a.wpd.txt.note")
-      == "Conversion note\n{direct_route}Required: page-numbers\nLeft out: unrtf, wpd2rtf\n"
+      == as_saved("{direct_route}Required: page-numbers\nLeft out: unrtf, wpd2rtf\n")
   })
 }
 
@@ -185,7 +191,7 @@ test "a result is delivered with its note" {
       == CommandResult { stdout: cheapest_route + "Delivered: out/a.wpd.txt\n\n" }
     expect Exec.calls == [["wpd2rtf"], ["unrtf", "--text"]]
     expect read_file("out/a.wpd.txt") == "claim 1, by way of RTF"
-    expect read_file("out/a.wpd.txt.note") == "Conversion note\n" + cheapest_route
+    expect read_file("out/a.wpd.txt.note") == as_saved(cheapest_route)
   })
 }
 
@@ -224,7 +230,7 @@ test "a note and a draft that a killed run left are replaced" {
     write_file("out/a.wpd.txt.note", "Conversion note\n" + direct_route)
     write_file("out/.a.wpd.txt.partial", "claim")
     expect convert("a.wpd").exit_code == 0
-    expect read_file("out/a.wpd.txt.note") == "Conversion note\n" + cheapest_route
+    expect read_file("out/a.wpd.txt.note") == as_saved(cheapest_route)
     expect read_file("out/.a.wpd.txt.partial") is none
   })
 }
@@ -405,7 +411,7 @@ test "a converter that fails is planned around, and the note has the new route's
     }
 
     expect read_file("out/a.wpd.txt") == "claim 1, directly"
-    expect read_file("out/a.wpd.txt.note") == "Conversion note\n" + note
+    expect read_file("out/a.wpd.txt.note") == as_saved(note)
   })
 }
 
@@ -571,7 +577,7 @@ test "wherever a signal lands, a rerun isn't refused for what the run left" {
     if operation == 70 { expect was_signaled is none }  // So no operation was left out.
     if read_file("out/a.wpd.txt") is none { expect convert("a.wpd").exit_code == 0 }
     expect read_file("out/a.wpd.txt") == "claim 1, by way of RTF"
-    expect read_file("out/a.wpd.txt.note") == "Conversion note\n" + cheapest_route
+    expect read_file("out/a.wpd.txt.note") == as_saved(cheapest_route)
     expect read_file("out/.a.wpd.txt.partial") is none
   })
 }

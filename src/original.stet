@@ -1,7 +1,9 @@
 // The document that's to be converted. It's only ever read.
 import cli
+import codec
 import file_details
 import io
+import sha256 { Sha256 }
 import system
 import ./formats { Format }
 
@@ -26,6 +28,27 @@ pub fn Original.check_unchanged(self) {
   if io.stat(@path) != @stat or file_details.metadata(@path, follow: true)?.changed != @changed {
     fail io.error(@path, :changed)
   }
+}
+
+// Opens the document again. Its name may lead to another file just now, and be put back later.
+pub fn Original.open(self) -> io.File {
+  file = io.open(@path)
+  if file.stat() != @stat { fail io.error(@path, :changed) }
+  file
+}
+
+// The SHA-256 of all of its bytes, in hex.
+pub fn Original.fingerprint(self) -> Text {
+  claim before io.File.read_with(_, at, max_bytes, _) { at == 0 and max_bytes == system.no_limit }
+  claim if succeeds {
+    io.File.read_with returned _
+      and after io.File.read_with returned _ { Original.check_unchanged returned _ }
+  }
+
+  var hash = Sha256.new()
+  @open().read_with(chunk => hash.add(chunk))
+  @check_unchanged()
+  codec.hex(hash.digest())
 }
 
 pub type Unidentified = unknown | ambiguous(List<Text>)

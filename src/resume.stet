@@ -4,9 +4,9 @@ import ./delivery
 import ./inspection
 import ./original { Original }
 import ./routes { Request }
-import ./wording
+import ./wording { SavedNote }
 
-// The note is all that's saved after its heading.
+// The note is all that's saved after its heading, but for the fingerprint.
 pub data Delivered { path: Text, note: Text }
 
 // Returns none if the document isn't done.
@@ -17,27 +17,38 @@ pub fn find_delivered(into: Path, document: Original, request: Request) -> Deliv
   // Whatever is wrong with the folder is no new reason for the file to fail.
   claim if fails io.Error(error) { error.reason is :canceled }
 
-  // The result is a regular file, and the document is no newer.
+  // The result is a regular file, and isn't empty.
   claim if succeeds and result is not none {
     any io.Folder.stat(_, name) returned some(stat) {
-      name == document.result_name(request.to)
-        and stat.kind is :file
-        and document.stat.modified <= stat.modified
+      name == document.result_name(request.to) and stat.kind is :file and stat.size > 0
     }
   }
 
   // The note is all of the one beside it, is text, and names this document.
   claim if succeeds and result is some(found) {
     io.Folder.open(path: delivery.note_name(document.result_name(request.to))) returned _
-      and any io.File.read_all returned contents {
-        contents == delivery.note_heading.bytes + found.note.bytes
+      and any wording.split_fingerprint(text) returned some(note) {
+        note.text == found.note
+          and not text.bytes.has(0)
+          and any io.File.read_all returned contents {
+            contents == delivery.note_heading.bytes + text.bytes
+          }
       }
-      and not found.note.bytes.has(0)
       and wording.file_line(document.name).bytes.is_prefix_of(found.note)
   }
 
+  // That note has the fingerprint that this document has now.
+  claim wording.split_fingerprint.calls.size <= 1
+  claim if succeeds and result is not none {
+    any Original.fingerprint(source) returned fingerprint {
+      identical(source, document)
+        and any wording.split_fingerprint returned some(note) { note.fingerprint == fingerprint }
+    }
+  }
+
   claim if succeeds and result is some(found) {
-    every feature in request.keep { wording.shows_kept(found.note, feature) }
+    wording.lists_losses(found.note)
+      and every feature in request.keep { wording.shows_kept(found.note, feature) }
   }
 
   look_in(io.Folder.open_to_read(into), document, request) catch e {
@@ -50,18 +61,27 @@ fn look_in(folder: io.Folder, document: Original, request: Request) -> Delivered
   // The result is looked at first, since until it appears, another run may replace its note.
   name = document.result_name(request.to)
   stat = try folder.stat(name)
-  if stat.kind is not :file or document.stat.modified > stat.modified { return none }
+  if stat.kind is not :file or stat.size <= 0 { return none }
+
+  // If a run never put its draft in place, the note is that draft's, and the result isn't.
+  if folder.stat(delivery.draft_name(name)) is some(draft) and not draft.is_same_file(stat) {
+    return none
+  }
 
   note = try read_note(folder, name, document.name)
+  if not wording.lists_losses(note.text) { return none }
 
   // The earlier run may have required less than this one does.
-  if not request.keep.all(feature => wording.shows_kept(note, feature)) { return none }
+  if not request.keep.all(feature => wording.shows_kept(note.text, feature)) { return none }
 
-  Delivered { path: folder.name_of(name), note }
+  // This comes last, since it reads the whole document.
+  if note.fingerprint != document.fingerprint() { return none }
+
+  Delivered { path: folder.name_of(name), note: note.text }
 }
 
 // Returns what follows the heading, if this result's note is text and is about this file.
-fn read_note(folder: io.Folder, result_name: Str, file_name: Str) -> Text? {
+fn read_note(folder: io.Folder, result_name: Str, file_name: Str) -> SavedNote? {
   file = folder.open(delivery.note_name(result_name))  // This refuses all but a regular file.
 
   // Some other file with this name may be too large to read whole.
@@ -69,6 +89,6 @@ fn read_note(folder: io.Folder, result_name: Str, file_name: Str) -> Text? {
 
   contents = file.read_all()
   text = try inspection.clean_text(contents)
-  note = try text.strip_prefix(delivery.note_heading)
-  if note.starts_with(wording.file_line(file_name)) { note } else { none }
+  note = try wording.split_fingerprint(try text.strip_prefix(delivery.note_heading))
+  if note.text.starts_with(wording.file_line(file_name)) { note } else { none }
 }

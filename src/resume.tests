@@ -145,7 +145,7 @@ test "what the user adds to a note is printed, safely and in whole lines" {
       ("Checked\r\n", "Checked\n"),
       ("\u{1b}[2J\rGone\n", "\u{fffd}[2J\u{fffd}Gone\n"),
     )
-    write_file("out/a.txt.note", "Conversion note\n" + picky_note("a") + added)
+    write_file("out/a.txt.note", saved_note() + added)
     expect_passed_over("a", picky_note("a") + shown)
   })
 }
@@ -153,8 +153,8 @@ test "what the user adds to a note is printed, safely and in whole lines" {
 test "writing on a note doesn't hide a loss" {
   in_office(() => {
     expect convert("a").exit_code == 0
-    losses = each("", "Lost: pages (ask why)\n", "Lost: pages\r\n", "Lost: time\nLost: pages\n")
-    write_file("out/a.txt.note", "Conversion note\nFile: a\n{losses}")
+    losses = each("Lost: pages (ask why)\n", "Lost: pages\r\n", "Lost: time\nLost: pages\n")
+    edit_note("Lost: nothing\n", losses)
     expect_refused_as_usual("a --keep pages")
     expect resume("a").exit_code == 0
   })
@@ -171,19 +171,18 @@ test "a file that's done still has to be opened and identified" {
 test "a file isn't done because one with a similar name is" {
   in_office(() => {
     (first, second) = each(("a", "other/a"), ("other/a", "a"), ("a", "./a"))
-    write_file("other/a", "WP another")
+    write_file("other/a", each("WP another", "WP first"))
     expect convert(first).exit_code == 0
     expect_refused_as_usual(second)
   })
 }
 
-test "a document may be as new as its result, but no newer" {
+test "a document may be older than its result, or newer" {
   in_office(() => {
     expect convert("a").exit_code == 0
     set_modified("out/a.txt", FileTime.from_seconds(1000, 5))
-    nanos = each(4, 5, 6)
-    set_modified("a", FileTime.from_seconds(1000, nanos))
-    if nanos <= 5 { expect_passed_over("a", picky_note("a")) } else { expect_refused_as_usual("a") }
+    set_modified("a", FileTime.from_seconds(1000, each(4, 5, 6)))
+    expect_passed_over("a", picky_note("a"))
   })
 }
 
@@ -218,6 +217,18 @@ test "a result isn't done if its note doesn't say what it was made from" {
   })
 }
 
+test "another document's note, added to this one, doesn't vouch for that document" {
+  in_office(() => {
+    expect convert("a b").exit_code == 0
+    added = read_file("out/b.txt.note") else ""
+    write_file("out/a.txt.note", saved_note() + added)
+    expect_passed_over("a", picky_note("a") + added)
+
+    write_file("a", "WP odd")
+    expect_refused_as_usual("a")
+  })
+}
+
 type Mishap = removed | made_a_link | made_a_folder
 
 test "the result and the note both have to be regular files" {
@@ -241,14 +252,14 @@ test "the result and the note both have to be regular files" {
 test "the note has to be text, and begin as this program's do" {
   in_office(() => {
     expect convert("a").exit_code == 0
-    note = "Conversion note\n" + picky_note("a")
+    note = saved_note()
     write_file(
       "out/a.txt.note",
       each(
         concat([""]),
-        concat([picky_note("a")]),
-        concat(["Conversion notes\n", picky_note("a")]),
-        concat(["Conversion note\n", picky_note("ab"), "File: a\n"]),
+        concat([note.replace("Conversion note\n", "")]),
+        concat([note.replace("Conversion note\n", "Conversion notes\n")]),
+        concat([note.replace("File: a\n", "File: ab\n"), "File: a\n"]),
         concat([note, [0xff]]),
         concat([note, [0]]),
       ),
@@ -407,7 +418,7 @@ test "whatever stops a batch, --resume converts just the files that have no resu
 test "wherever a signal lands, a file that's done isn't said to be in the way" {
   in_office(() => {
     expect convert("a b").exit_code == 0
-    operation = each(1..=50)
+    operation = each(1..=80)
     process = start_command("--drawer drawer --into out --resume a b")
     (_, was_signaled) = sim.pause_at_file_operation(
       operation,
@@ -416,7 +427,7 @@ test "wherever a signal lands, a file that's done isn't said to be in the way" {
       _ => process.signal(:term),
     )
 
-    if operation == 50 { expect was_signaled is none }  // So no operation was left out.
+    if operation == 80 { expect was_signaled is none }  // So no operation was left out.
     expect process.stderr().lines().all(line => line.ends_with(": interrupted"))
     expect Exec.calls.size == 2
   })
@@ -426,11 +437,11 @@ test "of two runs at once, one delivers, and neither prints a note that a killed
   in_office(() => {
     write_file("out/a.txt.note", "Conversion note\n" + rough_note("a"))
     write_file("out/.a.txt.partial", "most")
-    operation = each(1..=80)
+    operation = each(1..=100)
     (first, second) =
       sim.pause_at_file_operation(operation, 500ms, () => resume("a"), _ => resume("a"))
 
-    if operation == 80 { expect second is none }  // So no operation was left out.
+    if operation == 100 { expect second is none }  // So no operation was left out.
     winner = CommandResult { stdout: delivered(picky_note("a"), "a") }
     other = second else {
       expect first == winner

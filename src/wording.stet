@@ -41,11 +41,31 @@ pub fn note(file_name: Str, request: Request, route: [Converter], breakdowns: [B
   text
 }
 
+const fingerprint_label = "SHA-256 of the document: "
+
+// A saved note ends with this line, which is never printed.
+pub fn fingerprint_line(fingerprint: Str) -> Text { "{fingerprint_label}{fingerprint}\n" }
+
+pub data SavedNote { text: Text, fingerprint: Text }
+
+// Takes the fingerprint's line out of a saved note. Only the first counts, since the user may have
+// added another note to this one.
+pub fn split_fingerprint(saved_note: Str) -> SavedNote? {
+  (before, after) = saved_note.cut_text("\n{fingerprint_label}")
+  (fingerprint, rest) = (try after).cut('\n')
+  SavedNote { text: "{before}\n{rest else ""}", fingerprint: fingerprint.trim() }
+}
+
+pub fn lists_losses(saved_note: Str) -> Bool { not loss_lists(saved_note).is_empty() }
+
+fn loss_lists(saved_note: Str) -> List<Str> {
+  saved_note.lines().filter_map(line => line.strip_prefix("Lost: "))
+}
+
 // Whether a saved note shows that its route didn't lose this feature. The user may have written on
 // it, so every line of losses counts, however its names are set apart.
 pub fn shows_kept(saved_note: Str, feature: Str) -> Bool {
-  lists = saved_note.lines().filter_map(line => line.strip_prefix("Lost: "))
-  not lists.is_empty() and not lists.any(list => mentions(list, feature))
+  lists_losses(saved_note) and not loss_lists(saved_note).any(list => mentions(list, feature))
 }
 
 fn mentions(list: Str, name: Str) -> Bool {

@@ -22,8 +22,8 @@ test "a note is printed again unchanged, and shows as kept just what its route d
     command: ["cat"],
   })
 
-  // Neither a file's name nor a converter's last words may pass for a line of losses.
-  forged = "{outside_text}\nLost: {feature.text}\n"
+  // Neither a file's name nor a converter's last words may pass for a line of the note's own.
+  forged = "{outside_text}\nLost: {feature.text}\n" + fingerprint_line("bad")
   breakdowns = route.map(converter => Breakdown {
     earlier: [],
     converter,
@@ -33,6 +33,8 @@ test "a note is printed again unchanged, and shows as kept just what its route d
   })
 
   saved = note(forged, Request { from: "wp", to: "txt" }, route, breakdowns)
+  expect split_fingerprint(saved + fingerprint_line("f00d"))
+    == SavedNote { text: saved, fingerprint: "f00d" }
   expect printable(saved) == saved
   expect shows_kept(saved, feature.text) == not losses.any(lost => lost.has(feature))
 }

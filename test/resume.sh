@@ -96,5 +96,5 @@ expect_exit 'a link and an awkward name' 0 drawer --into out/ link "$odd_name"
 sed 's/^Delivered:/Delivered earlier:/' stdout > first
 expect_exit 'both are passed over' 0 broken --into out/ --resume link "$odd_name"
 expect_stdout < first
-touch -d '1 hour' c
+echo more >> c
 expect_exit "it's the link's document that counts" 1 drawer --into out --resume link
