@@ -352,6 +352,43 @@ test "a result and its note are as open as their document, less the umask" (
   })
 }
 
+// The fake disk can't store an access list, so this answers for the next file that's asked about.
+fn report_attribute(name: Str) {
+  FileInfo.read_attributes.answer_next(:ok([copy "user.author".bytes, copy name.bytes]))
+}
+
+test "whatever its mode, a document with an access list gives group and others nothing" (
+  permissions: Permissions,
+  is_copied: Bool,
+) {
+  in_office(() => {
+    set_mode("a.wpd", permissions | 0o600)
+    report_attribute(each("system.posix_acl_access", "system.nfs4_acl"))
+    main_host().edit_disk(disk => { disk.default_umask = 0 })
+    expect convert(if is_copied { "a.wpd --from txt" } else { "a.wpd" }).exit_code == 0
+    expect output_modes() == [0o600, 0o600]
+  })
+}
+
+test "another attribute is no access list, and a disk that has no attributes has none" {
+  in_office(() => {
+    if each(true, false) {
+      report_attribute("user.posix_acl_access")
+    } else {
+      FileInfo.read_attributes.answer_next(:failed(:unsupported))
+    }
+
+    expect convert("a.wpd").exit_code == 0 and output_modes() == [0o644, 0o644]
+  })
+}
+
+test "a document fails if it can't be told whether it has an access list" {
+  in_office(() => {
+    FileInfo.read_attributes.answer_next(:failed(:other))
+    expect convert("a.wpd").exit_code == 1 and output_modes().is_empty()
+  })
+}
+
 // Looks whenever the program waits, as it does for each sync, until it exits.
 fn expect_to_stay_private(process: HostProcess) {
   while process.exit_code() is none {
@@ -362,7 +399,12 @@ fn expect_to_stay_private(process: HostProcess) {
 
 test "no draft is ever more open than its document, even if an open file takes its name" {
   in_office(() => {
-    set_mode("a.wpd", 0o600)
+    if each(true, false) {
+      set_mode("a.wpd", 0o600)
+    } else {
+      report_attribute("system.posix_acl_access")
+    }
+
     path = each("out/a.wpd.txt", "out/a.wpd.txt.note")
     operation = each(1..=70)
     process = start_command("--drawer drawer --into out a.wpd")

@@ -53,10 +53,22 @@ pub fn Original.fingerprint(self) -> Text {
 
 pub type Unidentified = unknown | ambiguous(List<Text>)
 
+spec fn is_access_list(attribute: [u8]) -> Bool {
+  attribute == "system.posix_acl_access".bytes or attribute == "system.nfs4_acl".bytes
+}
+
 // Looks at the file's opening bytes, unless the user has said what format it's in.
 pub fn examine(file: cli.File, known_formats: [Format], stated_format: Text?) -> Original {
   claim if succeeds {
     any file_details.metadata_of returned metadata { result.mode == metadata.mode }
+  }
+
+  // Group and others only get anything if the file is known to have no access list.
+  claim if succeeds and (result.mode & 0o077) != 0 {
+    file_details.attributes failed io.Error { reason: :unsupported, .. }
+      or any file_details.attributes returned names {
+        every name in names { not is_access_list(name) }
+      }
   }
 
   opened = io.open(file.path())
