@@ -1,7 +1,9 @@
 # Notes
 
 ## Open questions about the spec
-None.
+- Does every document on an NFSv4 drive "have an access list"? Linux reports one for each file
+  there, even if it says no more than the mode. It's taken as one, to be safe, so those documents'
+  results give group and others nothing.
 
 ## Rules that must always hold
 1. My document never goes through a converter that's declared to lose something that I require.
@@ -13,7 +15,8 @@ None.
 5. Every result comes with a note that lists everything that its route is declared to lose.
 6. None of my files is overwritten, and a result is whole or absent.
 7. No converter's result is larger than `--max-output`, or cut short to fit it.
-8. No result, note or draft gives group or others a permission that its document doesn't.
+8. No result, note or draft gives group or others a permission that its document doesn't, or any at
+   all if the document has an access list.
 9. No converter is given the path of my document itself, or an input file that's incomplete or has
    failed its check.
 10. Nobody else can read a working file, and none outlasts a run that isn't killed.
@@ -31,6 +34,7 @@ None.
 - The opening with the most exact bytes identifies a file. If two formats tie, or none matches, the
   file needs `--from`. A format with no `begins` line, such as plain text, is never guessed.
 - A file has to be a regular file. One that's already in the target format is checked and copied.
+- A file fails if its disk keeps access lists but can't say whether it has one.
 - A file that changes while it's being converted isn't delivered, even if only its permissions or
   links changed. An edit within one tick of the disk's clock from the last one can go unseen.
 - A converter that fails on one file is still tried on the next, and one bad file doesn't stop the

@@ -13,7 +13,7 @@ pub data Original {
   format: Text,
   stat: io.Stat,
   changed: system.FileTime,  // Its ctime, which no program can put back.
-  mode: Int,                 // Its permissions, or those of the file that it links to.
+  mode: Int,                 // Its permissions, or just its owner's if it has an access list.
 }
 
 // What its result in this format is called, in the results folder.
@@ -60,7 +60,9 @@ spec fn is_access_list(attribute: [u8]) -> Bool {
 // Looks at the file's opening bytes, unless the user has said what format it's in.
 pub fn examine(file: cli.File, known_formats: [Format], stated_format: Text?) -> Original {
   claim if succeeds {
-    any file_details.metadata_of returned metadata { result.mode == metadata.mode }
+    any file_details.metadata_of returned metadata {
+      result.mode == metadata.mode or result.mode == (metadata.mode & 0o700)
+    }
   }
 
   // Group and others only get anything if the file is known to have no access list.
@@ -86,8 +88,14 @@ pub fn examine(file: cli.File, known_formats: [Format], stated_format: Text?) ->
     format,
     stat,
     changed: metadata.changed,
-    mode: metadata.mode,
+    mode: if has_access_list(opened) { metadata.mode & 0o700 } else { metadata.mode },
   }
+}
+
+// With one, the mode no longer says who may read the file. Its group's bits are only a mask.
+fn has_access_list(file: io.File) -> Bool {
+  names = file_details.attributes(file) catch io.Error { reason: :unsupported, .. } { return false }
+  names.any(name => name.utf8() is some("system.posix_acl_access" | "system.nfs4_acl"))
 }
 
 fn identify(file: io.File, known_formats: [Format]) -> Text {
