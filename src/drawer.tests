@@ -116,6 +116,14 @@ test "a quoted operator is an ordinary character, however often it's used" {
   expect mistake_with(7, `run awk -F ';' '{ n = $1 ; print n }'`) == "no mistake"
 }
 
+test "a comment can't follow a command, but a # can be an argument" {
+  expect mistake_with(7, "run " + each("cat # plain", "cat\t#", "#cat", "cat # it's a | b"))
+    == "7: a comment needs a line of its own, and an argument that begins with `#` needs quotes"
+
+  run = Line { number: 1, key: "run", value: `grep -e '#1' -e "#2" -e \#3 -e no#4` }
+  expect parse_command(run) == ["grep", "-e", "#1", "-e", "#2", "-e", "#3", "-e", "no#4"]
+}
+
 table Symbol | text: Str {
   letter     | "a"
   space      | " "

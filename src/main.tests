@@ -165,6 +165,10 @@ test "a misspelled option or a bad drawer stops everything" {
 
     write_file("drawer", "format txt\nends 00")
     expect plan("a.wpd") == refusal(2, "drawer:2: a format has no `ends`")
+
+    write_file("drawer", office_drawer + " # plain")
+    result = convert("a.wpd")
+    expect result.exit_code == 2 and result.stderr.contains("drawer:30: ") and Exec.calls.is_empty()
   })
 }
 
