@@ -122,6 +122,7 @@ test "a comment can't follow a command, but a # can be an argument" {
 
   run = Line { number: 1, key: "run", value: `grep -e '#1' -e "#2" -e \#3 -e no#4` }
   expect parse_command(run) == ["grep", "-e", "#1", "-e", "#2", "-e", "#3", "-e", "no#4"]
+  expect parse_command(Line { ..run, value: `echo ''#5 ""#6` }) == ["echo", "#5", "#6"]
 }
 
 table Symbol | text: Str {
@@ -132,6 +133,8 @@ table Symbol | text: Str {
   semicolon  | ";"
   less       | "<"
   greater    | ">"
+  hash       | "#"
+  tab        | "\t"
 }
 
 type Quoting = bare | backslash | single | double | among_spaces
@@ -147,26 +150,47 @@ fn written(symbol: Symbol, quoting: Quoting) -> (Text, Text) {
   }
 }
 
-test "a command is refused if a shell would see an operator, and else has a shell's words" (
-  pieces: List<(Symbol, Quoting)>,
-) {
-  var line = "x", words: List<Text> = ["x"], has_operator = false
+// A command is refused if a shell would see more than words in it, and else has those words.
+fn expect_shells_reading(pieces: [(Symbol, Quoting)]) {
+  var line = "x", words: List<Text> = ["x"], has_more = false
   for (symbol, quoting) in pieces {
     (text, meaning) = written(symbol, quoting)
     line += text
     match (symbol, quoting) {
-      (:space, :bare) => words.push("")
-      (:bar | :ampersand | :semicolon | :less | :greater, :bare) => has_operator = true
+      (:space | :tab, :bare) => words.push("")
+      (:bar | :ampersand | :semicolon | :less | :greater, :bare) => has_more = true
+      (:hash, :bare) if words[words.size - 1].is_empty() => has_more = true
       else => words[words.size - 1] += meaning
     }
   }
 
   run = Line { number: 1, key: "run", value: line }
-  if has_operator {
+  if has_more {
     expect parse_command(run) fails Mistake { .. }
   } else {
     expect parse_command(run) == words.filter(word => not word.is_empty())
   }
+}
+
+test "a command is refused if a shell would see an operator, and else has a shell's words" (
+  pieces: List<(Symbol, Quoting)>,
+) {
+  expect_shells_reading(pieces)
+}
+
+// In a line that's drawn freely, few words begin with a bare #.
+test "a command is refused if a shell would see a comment, whatever comes just before the #" {
+  before = (each(Symbol.all), each(Quoting.all))
+  expect_shells_reading([before, (:hash, each(Quoting.all)), (:letter, each(Quoting.all))])
+}
+
+test "no line of a drawer takes a comment at its end for a part of its value" {
+  line_number = each(2..=sample.lines().size)
+  line = sample.lines()[line_number - 1]
+  if line.is_empty() { return }
+
+  comment = each(" #", " # txt", "\t#00")
+  expect mistake_with(line_number, line + comment).starts_with("{line_number}: ")
 }
 
 test "a damaged drawer is read or refused, without a panic" (line: u8, text: Text, cut: u8) {
