@@ -253,6 +253,12 @@ fn Drawer.parse_losses(self, line: Line) -> List<Text> {
 
 // There's no shell, because a shell's own pipeline would hide the failure of its first command.
 fn parse_command(line: Line) -> List<Text> {
+  if shlex.split(line.value, skip_comments: true) != shlex.split(line.value) {
+    fail line.mistake(
+      "a comment needs a line of its own, and an argument that begins with `#` needs quotes"
+    )
+  }
+
   words = shlex.split(line.value) else fail line.mistake("a quote is left open")
   if words.is_empty() or line.value.has('\0') { fail line.mistake("expected a command") }
   for at, byte in line.value.bytes {
