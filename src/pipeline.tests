@@ -1,6 +1,8 @@
 // These tests run chains of fake converters, in simulated time. test/run.sh uses real ones.
 import exec { Script, ScriptStep }
-import server/scenarios { read_file, run_command }
+import sockets
+import server/scenarios { main_host, read_file, run_command, start_command, wait }
+import ./main
 
 with scenarios
 
@@ -210,5 +212,61 @@ test "whatever the others do, the first stage to misbehave is the first with a f
     }
 
     expect read_file("out") == outputs[2]
+  })
+}
+
+// Each way for the second converter of three to be stopped, 10 s or more after it has started.
+type Stop = time_runs_out | first_fails | own_output_is_bad | disk_fills | ctrl_c
+
+// The second converter. It never reads its input, and needs most of its 2 s to clean up.
+fn hang_tidily(program: Str) -> u8 {
+  {
+    io.save("scratch", "")
+    _ = sockets.until_signal([:term], 1h, () => {
+      _ = tasks.sleep(10s)
+      if program == "own_output_is_bad" { io.write_stdout("junk") }
+      _ = tasks.sleep(1h)
+    })
+
+    _ = tasks.sleep(1.8s)
+    io.remove("scratch")
+  } catch _ {}
+
+  1
+}
+
+fn with_stopped_chain(stop: Stop, waiting_bytes: Size, scene: fn()) {
+  var text = "format txt\n"
+  for index, command in ["first", stop.name, "last"] {
+    to = if index == 2 { "txt" } else { "f{index + 1}" }
+    text += "format f{index}\nbegins \"X:\"\nconverter c{index}\nfrom f{index}\nto {to}\n"
+    text += "cost 1\nloses nothing\nrun {command}\n"
+  }
+
+  files: [(Str, [u8])] = [("drawer", text), ("in", "X:original")]
+  scenarios.run(main.main, autostart: false, files: files, other_programs: hang_tidily, () => {
+    Exec.register("first", Script {
+      code: Int(stop is :first_fails),
+      steps: [:stdout("X:" + ".".repeat(waiting_bytes)), :sleep(10s)],
+    })
+
+    Exec.register("last", Script { steps: [:sleep(10s), :stdout(long_stream()), :sleep(1h)] })
+    scene()
+  })
+}
+
+test "however a converter is stopped, and whatever input is waiting, it gets to clean up" {
+  stop = each(Stop.all)
+  with_stopped_chain(stop, each(0, 60_000, 100_000, 300_000, 1_000_000), () => {
+    process = start_command("--drawer drawer --into out --from f0 --timeout 20s in")
+    wait(5s)
+    expect read_file("scratch") is not none
+    if stop is :ctrl_c { process.signal(:int) }
+    if stop is :disk_fills {
+      main_host().edit_disk(disk => { disk.free_bytes = 1000 })
+    }
+
+    expect process.wait_for_exit(1m) == if stop is :ctrl_c { 130 } else { 1 }
+    expect read_file("scratch") is none
   })
 }
