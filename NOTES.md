@@ -40,9 +40,9 @@
 - A converter that fails on one file is still tried on the next, and one bad file doesn't stop the
   rest.
 - A converter's time runs only while it's the earliest in its chain that's still running and isn't
-  blocked by the next. One that's stopped gets up to 2 s between SIGTERM and SIGKILL, and so do the
-  processes that it started. That's cut to half a second at most if its output folder is over the
-  limit, since it would go on filling the disk.
+  blocked by the next. One that's stopped gets up to 2 s between SIGTERM and SIGKILL, whatever
+  input is waiting for it, and so do the processes that it started. That's cut to half a second at
+  most if its output folder is over the limit, since it would go on filling the disk.
 - A converter that passes `--max-output` is said to have done so however it then ends, unless its
   time had already run out or its output was already bad. What it writes to standard error isn't
   counted. The option's value has to fit in 63 bits.

@@ -3,6 +3,7 @@
 import children { Children }
 import exec { Exec }
 import io
+import net { ConnId, Net }
 import system
 import tasks
 import unix { FileInfo }
@@ -22,7 +23,7 @@ pub data StageReport {
   last_words: Text,  // The last line that it wrote to standard error.
 }
 
-const max_queued_bytes = 256 << 10
+const max_backlog_bytes = 256 << 10
 const kept_error_bytes = 300
 const tick = 250ms
 
@@ -32,6 +33,7 @@ const grace = 2s
 type Stage {
   inspector: Inspector,
   writes_file: Bool,           // Its inspector then sees nothing until it has exited cleanly.
+  input: ConnId?,              // The pipe that it reads, unless it's the first or couldn't start.
   backlog: List<u8> = [],      // Its output that the next stage hasn't taken yet.
   is_held_back: Bool = false,  // The next stage's input is full, so this one isn't being read.
   time_used: Duration = 0s,
@@ -42,9 +44,38 @@ type Stage {
   // No byte of good output is dropped or repeated while it waits here.
   claim @inspector.flaw is not none or @handed_on + @backlog == @inspector.stream
 
-fn Stage.clear_backlog(edit self) {
-  @handed_on = proof_only(@handed_on + @backlog)
-  @backlog.clear()
+fn Stage.release_backlog(edit self, size: Size) {
+  require size <= @backlog.size
+
+  @handed_on = proof_only(@handed_on + @backlog[..size])
+  @backlog.remove_range(0, size)
+}
+
+// Gives the next stage as much of the backlog as it has room for, and returns whether none is left.
+// If that stage has gone, the backlog is dropped, so this one can still finish and be judged by
+// itself, where a shell would have it killed by SIGPIPE.
+//
+// `Children.send` won't do, since a child is killed with no warning if it's stopped while bytes are
+// queued for it there.
+fn Stage.feed(edit self, next_input: ConnId?) -> Bool {
+  claim result == @backlog.is_empty()
+
+  // Only the bytes that the pipe took leave the backlog, unless it's closed.
+  claim before Net.write_some(_, bytes) { bytes == old @backlog }
+  claim Stage.release_backlog.calls.size <= 1
+  claim before Stage.release_backlog(_, size) {
+    next_input is none
+      or (last Net.write_some returned :sent(sent) and sent == size)
+      or last Net.write_some returned :closed | :secured
+  }
+
+  if next_input is some(pipe) and Net.write_some(pipe, @backlog) is :sent(size) {
+    @release_backlog(size)
+  } else {
+    @release_backlog(@backlog.size)
+  }
+
+  @backlog.is_empty()
 }
 
 fn Stage.write_backlog(edit self, output: io.File) {
@@ -54,7 +85,7 @@ fn Stage.write_backlog(edit self, output: io.File) {
   }
 
   output.add(@backlog)
-  @clear_backlog()
+  @release_backlog(@backlog.size)
 }
 
 // The flaw is the inspector's own, and isn't kept anywhere else, so it can't be lost on the way.
@@ -186,7 +217,13 @@ pub fn run(
   claim if succeeds { Children<Int>.stop_all never called }
   claim never uses Children.stop except [Pipeline.stop_from, Children.stop_all]
   claim never uses Children.close except [Pipeline.pass_on]
-  claim never uses Stage.clear_backlog except [Pipeline.pass_on, Stage.write_backlog]
+  claim never uses Stage.release_backlog except [Stage.feed, Stage.write_backlog]
+
+  // No input waits in `Children`, and no process is just dropped, so each gets time to clean up.
+  claim never uses Children.send
+  claim if fails {
+    Children<Int>.stop_all called or Pipeline.run_to_end returned _
+  }
 
   // A stage only gets a clean record if it exited cleanly, and all its output fits its format.
   claim if succeeds {
@@ -229,32 +266,34 @@ pub fn run(
   claim before Children<Int>.add(_, stage, _, _, _) { stage == exec.start.calls.size - 1 }
 
   var pipeline = Pipeline {
-    processes: Children<Int>.new(max_queued_bytes),
+    processes: Children<Int>.new(max_queued_bytes: 0),
     time_limit: conditions.time_limit,
   }
 
-  for index, link in route {
-    invariant pipeline.stages.size == index
-    invariant exec.start.calls.size == index
-    invariant every at, stage in pipeline.stages {
-      stage.is_new()
-        and tools.format(route[at].to) == stage.inspector.format
-        and stage.inspector.max_size == conditions.max_output
+  {
+    for index, link in route {
+      invariant pipeline.stages.size == index
+      invariant exec.start.calls.size == index
+      invariant every at, stage in pipeline.stages {
+        stage.is_new()
+          and tools.format(route[at].to) == stage.inspector.format
+          and stage.inspector.max_size == conditions.max_output
+      }
+
+      // The first converter gets the file itself, so it can seek in it, or open /dev/stdin.
+      input: exec.Stdio = if index > 0 {
+        :pipe
+      } else if link.reads_file() {
+        :discard
+      } else {
+        :file(source, :read)
+      }
+
+      pipeline.start(link, tools, input, conditions, work)
     }
 
-    // The first converter gets the file itself, so it can seek in it, or open /dev/stdin.
-    input: exec.Stdio = if index > 0 {
-      :pipe
-    } else if link.reads_file() {
-      :discard
-    } else {
-      :file(source, :read)
-    }
-
-    pipeline.start(link, tools, input, conditions, work)
-  }
-
-  pipeline.run_to_end(output, work) catch e {
+    pipeline.run_to_end(output, work)
+  } catch e {
     if work is none {
       pipeline.processes.stop_all()
     } else {
@@ -304,6 +343,7 @@ fn Pipeline.start(
     fail io.Error { path: link.command[0], reason }
   }
 
+  pipe = if started is :started(process) { Exec.stream(process, :input) } else { none }
   if not @processes.add(@stages.size, started, stop: exec.StopOptions { grace }) {
     panic("each stage has its own number")
   }
@@ -312,6 +352,7 @@ fn Pipeline.start(
   @stages.push(Stage {
     inspector: Inspector(format, conditions.max_output),
     writes_file: link.writes_file(),
+    input: pipe,
   })
 }
 
@@ -356,7 +397,7 @@ fn Pipeline.run_to_end(edit self, output: io.File, work: read WorkingFolder?) {
 
     holdup = @stages.find_where(stage => stage.exit is none and not stage.is_held_back)
     round_start = Clock.monotonic()
-    tasks.limit_waits(tick, () => @processes.wait())
+    tasks.limit_waits(tick, () => @wait())
     if tasks.is_canceled() { fail output.error(:canceled) }
 
     while @processes.next() is some(event) { @handle(event) }
@@ -378,6 +419,24 @@ fn Pipeline.run_to_end(edit self, output: io.File, work: read WorkingFolder?) {
       @charge(index, min(Clock.monotonic() - round_start, tick * 2))
     }
   }
+}
+
+// Waits for news of a process, or for room in a pipe that a backlog is ready for.
+fn Pipeline.wait(edit self) {
+  var pipes = List<exec.Awaited>()
+  for index in 1..@stages.size {
+    earlier = @stages[index - 1]
+    if earlier.backlog.is_empty() or not earlier.inspector.has_good_opening() { continue }
+    if @stages[index].input is some(pipe) { pipes.push(:writable(pipe)) }
+  }
+
+  if pipes.is_empty() { return @processes.wait() }
+  _ = tasks.race(
+    () => @processes.wait(),
+    () => {
+      if Exec.wait_for_any(pipes) is :unknown { _ = tasks.sleep(1ms) }
+    },
+  )
 }
 
 // Stops a converter whose output folder is over the limit. Unlike a stream, its output can't be
@@ -422,7 +481,7 @@ fn Pipeline.handle(edit self, event: children.Event<Int>) {
       @stages[index].exit = exit
       if not @stages[index].has_ended_well() { @stop_from(index + 1) }
     }
-    :writable(_) => {}  // Every backlog is tried after each round.
+    :writable(_) => {}  // Nothing is sent through `Children`.
   }
 }
 
@@ -435,34 +494,24 @@ fn Pipeline.stop_from(edit self, first: Int) {
   for index in first..@stages.size { @processes.stop(index) }
 }
 
-// Gives a stage's output to the next. If that one has gone, the output is dropped, so the stage can
-// still finish and be judged by itself, where a shell would have it killed by SIGPIPE.
+// Gives a stage's output to the next.
 fn Pipeline.pass_on(edit self, index: Int) {
-  // The backlog is only cleared once it has been offered to the next stage, which had room.
-  claim before Stage.clear_backlog(cleared) {
-    cleared.backlog.is_empty()
-      or last Children<Int>.send(_, index + 1, cleared.backlog) returned :queued | :closed
-  }
-
   // The next stage only sees its input end if that input is whole.
   claim before Children<Int>.close(_, next) {
     next == index + 1
       and (old @stages)[index].ending() is some(ending)
       and endings.went_well(ending)
-      and ((old @stages)[index].backlog.is_empty()
-        or last Children<Int>.send returned :queued | :closed)
+      and ((old @stages)[index].backlog.is_empty() or last Stage.feed returned true)
   }
 
+  input = @stages[index + 1].input
   edit stage = @stages[index]
   if not stage.inspector.has_good_opening() { return }
 
-  stage.is_held_back =
-    not stage.backlog.is_empty() and @processes.send(index + 1, stage.backlog) is :full
+  is_all_sent = stage.backlog.is_empty() or stage.feed(input)
+  stage.is_held_back = stage.backlog.size > max_backlog_bytes
   @processes.pause(index, :output, stage.is_held_back)
-  if stage.is_held_back { return }
-
-  stage.clear_backlog()
-  if stage.has_ended_well() { @processes.close(index + 1) }
+  if is_all_sent and stage.has_ended_well() { @processes.close(index + 1) }
 }
 
 fn Stage.report(self) -> StageReport {
