@@ -1,0 +1,54 @@
+#!/bin/sh
+# Makes one system call of the built program, $PROGRAM, fail at a time, while its converters are
+# healthy. It starts in an empty folder.
+set -eu
+
+if ! strace -o trace true 2> /dev/null; then
+  echo "strace doesn't work here" > "$SKIP_FILE"
+  exit 0
+fi
+
+die() { echo "$fault: $*"; grep INJECTED trace; cat stdout stderr; exit 1; }
+
+converter() { printf 'converter %s\nfrom %s\nto %s\ncost %s\nloses %s\nrun %s\n' "$@"; }
+
+# Writes a drawer with one chain of the commands that it's given, and a lossy way around it.
+chain() {
+  printf 'feature caps\nformat doc\nbegins "DOC"\nformat txt\nis text\n'
+  converter lossy doc txt 9 caps 'tr A-Z a-z'
+  from=doc
+  while [ $# -gt 0 ]; do
+    if [ $# = 1 ]; then to=txt; else to=f$# && echo "format $to"; fi
+    converter "c$#" $from $to 1 nothing "$1"
+    from=$to
+    shift
+  done
+} > drawer
+
+# Takes the fault, and any more options for strace.
+convert_with() {
+  fault=$1
+  shift
+  rm -rf out
+  code=0
+  strace -o trace -e "inject=$fault" "$@" "$PROGRAM" --drawer drawer --into out a \
+    > stdout 2> stderr || code=$?
+}
+
+expect_blameless_failure() {
+  [ $code != 0 ] && [ ! -e out/a.txt ] || die 'the file should have failed'
+  if grep -q 'c[0-9] failed' stderr; then die 'a converter was blamed'; fi
+}
+
+{ echo DOC; seq 30000; } > a
+
+chain cat cat
+convert_with write:error=ENOMEM:when=2
+expect_blameless_failure
+
+# The last time that it's opened is for the converter.
+chain cat
+convert_with openat2:error=EIO:when=1000 -P a
+opens=$(grep -c '^openat2(' trace)
+convert_with "openat2:error=EIO:when=$opens" -P a
+expect_blameless_failure
