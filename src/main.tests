@@ -2,6 +2,7 @@
 import exec { Script }
 import file_details
 import io
+import net { Net }
 import sim
 import system { FsError }
 import unix { SystemError }
@@ -493,10 +494,10 @@ test "a machine that can't start a process is no reason for a lossier route" {
   })
 }
 
-// What Linux can answer when a program is started, and whether the machine has run short.
-table StartError | number: Int | reason: FsError | is_shortage: Bool {
+// What Linux can answer when a program is started, and whether it's the machine's fault.
+table StartError | number: Int | reason: FsError | is_machines: Bool {
   enoent         | 2           | :missing        | false
-  eio            | 5           | :other          | false
+  eio            | 5           | :other          | true
   e2big          | 7           | :too_large      | false
   eagain         | 11          | :busy           | true
   enomem         | 12          | :other          | true
@@ -507,20 +508,61 @@ table StartError | number: Int | reason: FsError | is_shortage: Bool {
   etxtbsy        | 26          | :busy           | false
   eloop          | 40          | :invalid        | false
   elibbad        | 80          | :other          | false
-  estale         | 116         | :other          | false
+  estale         | 116         | :other          | true
 }
 
-test "a converter that can't start is planned around, unless the machine has run short" {
+test "a converter that can't start is planned around, unless the machine is at fault" {
   in_office(() => {
     error = each(StartError.all)
     Exec.spawn.answer_next(:failed(error.reason))
     FileInfo.take_cause.answer_next(SystemError { number: error.number })
     result = convert("a.wpd")
-    if error.is_shortage {
+    if error.is_machines {
       expect result.exit_code == 1 and read_file("out/a.wpd.txt") is none
     } else {
       expect result.exit_code == 0 and read_file("out/a.wpd.txt") == "claim 1, directly"
       expect result.stdout.contains("Planned around: wpd2rtf failed: it couldn't start")
+    }
+  })
+}
+
+fn expect_blameless_failure(result: CommandResult) {
+  expect result.exit_code == 1 and not result.stderr.contains("failed")
+  expect not Exec.calls.has(["wpd2txt"]) and read_file("out/a.wpd.txt") is none
+}
+
+test "a converter that does start isn't blamed for an error on opening the document" {
+  in_office(() => {
+    Exec.spawn.answer_next(:failed(each(StartError.all).reason))
+    expect_blameless_failure(convert("a.wpd"))
+  })
+}
+
+test "a pipe that fails is no converter's fault, and isn't taken to have ended" {
+  in_office(() => {
+    if each(true, false) {
+      Net.write_some.answer_next(:closed)
+    } else {
+      Net.read_some.answer_next(each(:broken, :closed))
+    }
+
+    expect_blameless_failure(convert("a.wpd"))
+  })
+}
+
+test "whichever call to the disk fails, the result is the cheapest route's, or the file fails" {
+  in_office(() => {
+    call = each(0..=120)
+    main_host().edit_disk(disk => { disk.failing_calls = [call] })
+    result = convert("a.wpd")
+    has_failed = main_host().edit_disk(disk => disk.failing_calls.is_empty())
+    if call == 120 { expect not has_failed }  // So no call was left out.
+
+    main_host().edit_disk(disk => { disk.failing_calls = [] })
+    match read_file("out/a.wpd.txt") {
+      some(delivered) => expect delivered == "claim 1, by way of RTF"
+      none if result.stderr.starts_with("readable: drawer: ") => expect result.exit_code == 2
+      none => expect_blameless_failure(result)
     }
   })
 }

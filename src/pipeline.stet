@@ -60,13 +60,14 @@ fn Stage.release_backlog(edit self, size: Size) {
 fn Stage.feed(edit self, next_input: ConnId?) -> Bool {
   claim result == @backlog.is_empty()
 
-  // Only the bytes that the pipe took leave the backlog, unless it's closed.
+  // Only the bytes that the pipe took leave the backlog, unless nobody is left to read it.
   claim before Net.write_some(_, bytes) { bytes == old @backlog }
   claim Stage.release_backlog.calls.size <= 1
   claim before Stage.release_backlog(_, size) {
     next_input is none
       or (last Net.write_some returned :sent(sent) and sent == size)
-      or last Net.write_some returned :closed | :secured
+      or last Net.is_open returned false
+      or last Net.peek returned :has_input
   }
 
   if next_input is some(pipe) and Net.write_some(pipe, @backlog) is :sent(size) {
@@ -326,6 +327,13 @@ fn Pipeline.start(
   conditions: Conditions,
   work: read WorkingFolder?,
 ) {
+  // A converter is only said not to start if it wouldn't with no file to open for it.
+  claim before Children<Int>.add(_, _, filed, _, _) {
+    filed is not :failed(_) or any exec.start(_, streams) returned :failed(_) | :not_runnable {
+      streams.input is not :file(_, _)
+    }
+  }
+
   options = exec.Start {
     input,
     output: if link.writes_file() { :discard } else { :pipe },

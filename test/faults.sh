@@ -50,5 +50,30 @@ expect_blameless_failure
 chain cat
 convert_with openat2:error=EIO:when=1000 -P a
 opens=$(grep -c '^openat2(' trace)
-convert_with "openat2:error=EIO:when=$opens" -P a
+for error in EIO EACCES ENOENT ETIMEDOUT; do
+  convert_with "openat2:error=$error:when=$opens" -P a
+  expect_blameless_failure
+done
+
+# Each call in turn, in a chain that has every kind of link. A run that didn't need the call may
+# still deliver, but only the whole result, by the cheap route.
+chain "sh -c 'echo Working. >&2; cat'" 'dd of={out}' cat 'cat {in}'
+for call in openat2 read write preadv2 pwrite64; do
+  for error in EIO ENOMEM; do
+    for n in $(seq 1000); do
+      convert_with $call:error=$error:when=$n
+      grep -q INJECTED trace || break
+      if [ -e out/a.txt ]; then
+        cmp -s a out/a.txt && ! grep -q 'Planned around' out/a.txt.note || die 'the result is wrong'
+      else
+        expect_blameless_failure
+      fi
+    done
+  done
+done
+
+# The first converter is already at work when the machine can't start the second.
+chain "sh -c 'trap \"rm scratch; exit 1\" TERM; touch scratch started; sleep 60 & wait'" cat
+convert_with vfork,clone3:error=EAGAIN:delay_enter=2000000:when=2
 expect_blameless_failure
+[ -e started ] && [ ! -e scratch ] || die "the first converter didn't get to clean up"
