@@ -4,6 +4,9 @@
 - Does every document on an NFSv4 drive "have an access list"? Linux reports one for each file
   there, even if it says no more than the mode. It's taken as one, to be safe, so those documents'
   results give group and others nothing.
+- Is an I/O error on starting a converter (EIO or ESTALE) a fault of the machine? It's taken as one,
+  by rule 15. So a converter on a broken drive fails each file that needs it, until it's left out
+  with `--without`.
 
 ## Rules that must always hold
 1. My document never goes through a converter that's declared to lose something that I require.
@@ -24,6 +27,7 @@
 12. Passing over a file starts no converter, and changes neither its result nor its note.
 13. A file that isn't passed over is handled exactly as it would be without `--resume`.
 14. `Delivered earlier` never stands for a result that was made from other contents.
+15. A fault of the machine never gives me a short result or a lossier route.
 
 ## Other rules
 - What a converter loses counts only through `--keep`, and to break a tie. At equal cost, the route
@@ -63,6 +67,10 @@
 - If this program runs out of disk, memory, processes or descriptors, the file fails. That's no
   reason to take a lossier route. Nor is a converter that fails to write its output file, if the
   disk is still full when it has ended and it wasn't over the limit.
+- If a converter won't start with my document as its standard input, it's started once more with an
+  empty pipe. If that works, it's stopped at once, and the file fails with nobody blamed.
+- A converter that meets a fault of the machine in its own reading or writing is blamed like any
+  other that fails, since only its exit code is known.
 - If a converter's working files can't be removed, my document fails. If a killed run's can't, I'm
   told, and the run goes on. Another user's are left for that user's next run.
 - If the result's name is taken, the file fails, unless `--resume` finds that it's done. So of two

@@ -14,6 +14,7 @@ import ./drawer { Converter, Drawer }
 import ./inspection { ByteLimit }
 import ./original { Unidentified }
 import ./pipeline { Conditions }
+import ./pipes { PipeFault }
 import ./resume
 import ./routes { Request }
 import ./wording
@@ -225,6 +226,7 @@ fn handle_files(tools: Drawer, options: Options) -> u8 {
         Unidentified(:ambiguous(names)) => "it could be {names.join(" or ")}, so choose with --from"
         BadOriginal(bad) => "it should already be {options.to}, but {bad.flaw.description()}"
         NotPrivate(_) => "the results folder's disk would let others read the working files"
+        PipeFault(_) => "the system reported an error on a converter's pipe"
         NoRoute(failure) => wording.why_no_route(tools.converters, failure.request)
       }
 

@@ -2,7 +2,6 @@
 import exec { Script }
 import file_details
 import io
-import net { Net }
 import sim
 import system { FsError }
 import unix { SystemError }
@@ -487,7 +486,8 @@ test "with no route left, what the user left out is named, and then what failed"
 
 test "a machine that can't start a process is no reason for a lossier route" {
   in_office(() => {
-    Exec.spawn.answer_next(:failed(each(:busy, :too_many, :other)))
+    reason = each(FsError.busy, FsError.too_many, FsError.other)
+    for _ in 0..each(1, 2) { Exec.spawn.answer_next(:failed(reason)) }
     result = convert("a.wpd")
     expect result.exit_code == 1 and not result.stderr.contains("failed:")
     expect not Exec.calls.has(["wpd2txt"]) and read_file("out/a.wpd.txt") is none
@@ -514,7 +514,11 @@ table StartError | number: Int | reason: FsError | is_machines: Bool {
 test "a converter that can't start is planned around, unless the machine is at fault" {
   in_office(() => {
     error = each(StartError.all)
-    Exec.spawn.answer_next(:failed(error.reason))
+
+    // With the document, and without.
+
+    // It fails with the document as its input, and without.
+    for _ in 0..2 { Exec.spawn.answer_next(:failed(error.reason)) }
     FileInfo.take_cause.answer_next(SystemError { number: error.number })
     result = convert("a.wpd")
     if error.is_machines {
@@ -534,18 +538,6 @@ fn expect_blameless_failure(result: CommandResult) {
 test "a converter that does start isn't blamed for an error on opening the document" {
   in_office(() => {
     Exec.spawn.answer_next(:failed(each(StartError.all).reason))
-    expect_blameless_failure(convert("a.wpd"))
-  })
-}
-
-test "a pipe that fails is no converter's fault, and isn't taken to have ended" {
-  in_office(() => {
-    if each(true, false) {
-      Net.write_some.answer_next(:closed)
-    } else {
-      Net.read_some.answer_next(each(:broken, :closed))
-    }
-
     expect_blameless_failure(convert("a.wpd"))
   })
 }

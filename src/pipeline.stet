@@ -10,6 +10,7 @@ import unix { FileInfo }
 import ./drawer { Converter, Drawer }
 import ./endings { Ending }
 import ./inspection { ByteLimit, Inspector }
+import ./pipes { PipeFault, ReadChecker }
 import ./working_folder { WorkingFolder }
 
 pub data Conditions {
@@ -58,7 +59,7 @@ fn Stage.release_backlog(edit self, size: Size) {
 // `Children.send` won't do, since a child is killed with no warning if it's stopped while bytes are
 // queued for it there.
 fn Stage.feed(edit self, next_input: ConnId?) -> Bool {
-  claim result == @backlog.is_empty()
+  claim if succeeds { result == @backlog.is_empty() }
 
   // Only the bytes that the pipe took leave the backlog, unless nobody is left to read it.
   claim before Net.write_some(_, bytes) { bytes == old @backlog }
@@ -67,10 +68,10 @@ fn Stage.feed(edit self, next_input: ConnId?) -> Bool {
     next_input is none
       or (last Net.write_some returned :sent(sent) and sent == size)
       or last Net.is_open returned false
-      or last Net.peek returned :has_input
+      or last Net.peek returned :has_input | :broken
   }
 
-  if next_input is some(pipe) and Net.write_some(pipe, @backlog) is :sent(size) {
+  if next_input is some(pipe) and pipes.write_some(pipe, @backlog) is some(size) {
     @release_backlog(size)
   } else {
     @release_backlog(@backlog.size)
@@ -260,11 +261,15 @@ pub fn run(
   // The programs that it starts are the route's, in order, and each is filed under its own stage.
   // A command that can't be started, such as one with no name, has no words.
   claim before exec.start(command, _) {
-    route.get(exec.start.calls.size) is some(link)
+    route.get(Children<Int>.add.calls.size) is some(link)
       and (command.words().is_empty() or is_command_of(link, command.words(), work))
   }
 
-  claim before Children<Int>.add(_, stage, _, _, _) { stage == exec.start.calls.size - 1 }
+  claim before Children<Int>.add(_, stage, filed, _, _) {
+    stage == Children<Int>.add.calls.size
+      and last exec.start returned started
+      and identical(started, filed)
+  }
 
   var pipeline = Pipeline {
     processes: Children<Int>.new(max_queued_bytes: 0),
@@ -274,7 +279,7 @@ pub fn run(
   {
     for index, link in route {
       invariant pipeline.stages.size == index
-      invariant exec.start.calls.size == index
+      invariant Children<Int>.add.calls.size == index
       invariant every at, stage in pipeline.stages {
         stage.is_new()
           and tools.format(route[at].to) == stage.inspector.format
@@ -342,11 +347,9 @@ fn Pipeline.start(
     group: :tree(grace),
   }
 
-  words = command_line(link, work)
-  FileInfo.forget_causes()
-  started = exec.start(exec.any_program(words[0], words[1..]), options)
+  started = start_process(command_line(link, work), options)
 
-  // A machine that's short of processes or files is no reason to settle for a lossier route.
+  // A machine that's failing, or short of processes or files, is no reason for a lossier route.
   if started is :failed(reason) and not is_converters_fault(reason) {
     fail io.Error { path: link.command[0], reason }
   }
@@ -364,13 +367,30 @@ fn Pipeline.start(
   })
 }
 
+// A start also opens the input file, and its error doesn't say which step failed. So it's tried
+// again with a pipe that stays empty, and if that works, the converter wasn't at fault.
+fn start_process(words: [Text], options: exec.Start) -> exec.StartResult {
+  command = exec.any_program(words[0], words[1..])
+  FileInfo.forget_causes()
+  started = exec.start(command, options)
+  :failed(reason) = started else return started
+  :file(source, _) = options.input else return started
+
+  FileInfo.forget_causes()
+  retried = exec.start(command, exec.Start { ..options, input: :pipe })
+  :started(process) = retried else return retried
+  _ = exec.stop(process, :term, grace)
+  fail io.error(source, reason)
+}
+
 // Judges the start that has just failed. Two of the reasons could mean either, so the system's own
 // error decides. There's none if the start timed out, or if its outcome is unknown.
 fn is_converters_fault(reason: system.FsError) -> Bool {
   match reason {
     :too_many | :canceled => false
     :busy | :other => {
-      FileInfo.take_cause(reason) is some(cause) and cause.name() is not "EAGAIN" | "ENOMEM"
+      FileInfo.take_cause(reason) is some(cause)
+        and cause.name() is not "EAGAIN" | "ENOMEM" | "EIO" | "ESTALE"
     }
     else => true
   }
@@ -431,20 +451,29 @@ fn Pipeline.run_to_end(edit self, output: io.File, work: read WorkingFolder?) {
 
 // Waits for news of a process, or for room in a pipe that a backlog is ready for.
 fn Pipeline.wait(edit self) {
-  var pipes = List<exec.Awaited>()
+  var inputs = List<exec.Awaited>()
   for index in 1..@stages.size {
     earlier = @stages[index - 1]
     if earlier.backlog.is_empty() or not earlier.inspector.has_good_opening() { continue }
-    if @stages[index].input is some(pipe) { pipes.push(:writable(pipe)) }
+    if @stages[index].input is some(pipe) { inputs.push(:writable(pipe)) }
   }
 
-  if pipes.is_empty() { return @processes.wait() }
-  _ = tasks.race(
-    () => @processes.wait(),
-    () => {
-      if Exec.wait_for_any(pipes) is :unknown { _ = tasks.sleep(1ms) }
-    },
-  )
+  var reads = ReadChecker {}
+  if inputs.is_empty() {
+    @wait_for_news(edit reads)
+  } else {
+    _ = tasks.race(() => @wait_for_news(edit reads), () => wait_for_room(inputs))
+  }
+
+  if reads.has_failed { fail PipeFault {} }
+}
+
+fn Pipeline.wait_for_news(edit self, edit reads: ReadChecker) {
+  with Net = edit reads { @processes.wait() }
+}
+
+fn wait_for_room(inputs: [exec.Awaited]) {
+  if Exec.wait_for_any(inputs) is :unknown { _ = tasks.sleep(1ms) }
 }
 
 // Stops a converter whose output folder is over the limit. Unlike a stream, its output can't be

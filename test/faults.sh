@@ -42,8 +42,12 @@ expect_blameless_failure() {
 
 { echo DOC; seq 30000; } > a
 
+# The second write is usually to the second converter, but may be one that only wakes the program.
 chain cat cat
-convert_with write:error=ENOMEM:when=2
+for _ in $(seq 50); do
+  convert_with write:error=ENOMEM:when=2 -y
+  if grep -q '<pipe:.*INJECTED' trace; then break; fi
+done
 expect_blameless_failure
 
 # The last time that it's opened is for the converter.

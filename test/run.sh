@@ -103,6 +103,11 @@ chain 'the second needs only the start of its input' 'exec gzip -d' 'head -n 1'
 expect_exit 0 claims
 expect_text out/claims.txt.note 'Lost: nothing'
 
+chain 'the second closes its input, and outlasts the first' 'gzip -d; touch done' \
+  'head -n 1; exec <&-; until [ -e done ]; do sleep 0.1; done'
+expect_exit 0 claims --timeout 20s
+expect_text out/claims.txt.note 'Lost: nothing'
+
 chain 'an error after the whole output' 'gzip -d; echo bad checksum >&2; exit 3' 'cat'
 expect_detour 'first failed: it exited with code 3, and said: bad checksum'
 
