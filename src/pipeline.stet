@@ -339,6 +339,15 @@ fn Pipeline.start(
     }
   }
 
+  // One that starts is filed with its own input, so no other converter's is fed in its place.
+  claim if succeeds {
+    not exec.start returned :started(_)
+      or (@stages.last() is some(stage)
+        and any Exec.stream(_, stream) returned pipe {
+          stream is :input and identical(pipe, stage.input)
+        })
+  }
+
   options = exec.Start {
     input,
     output: if link.writes_file() { :discard } else { :pipe },
@@ -533,6 +542,8 @@ fn Pipeline.stop_from(edit self, first: Int) {
 
 // Gives a stage's output to the next.
 fn Pipeline.pass_on(edit self, index: Int) {
+  claim before Stage.feed(_, pipe) { identical(pipe, (old @stages)[index + 1].input) }
+
   // The next stage only sees its input end if that input is whole.
   claim before Children<Int>.close(_, next) {
     next == index + 1
