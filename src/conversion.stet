@@ -54,6 +54,14 @@ fn rule_out(edit request: Request, breakdown: Breakdown) {
       == failure_count(old request.dead_ends, other) + Int(other == breakdown.converter.name)
   }
 
+  claim every other: Text {
+    request.without.has(other)
+      == ((old request.without).has(other)
+        or (other == breakdown.converter.name
+          and (breakdown.status is :not_runnable | :failed(_) | :timed_out
+            or failure_count(request.dead_ends, other) >= 3)))
+  }
+
   name = breakdown.converter.name
   request.dead_ends.push(breakdown.earlier + [breakdown.converter])
   if breakdown.status is :not_runnable | :failed(_) | :timed_out
@@ -169,7 +177,24 @@ pub fn convert(
               or any dead_end in remaining.dead_ends { dead_end == chain })
         }
 
+        prove every converter: Text {
+          (request.without.has(converter) or is_given_up(converter))
+            == (remaining.without.has(converter)
+              or (converter == breakdown.converter.name
+                and (breakdown.status is :not_runnable | :failed(_) | :timed_out
+                  or failures_of(converter) >= 3)))
+        }
+
         rule_out(edit remaining, breakdown)
+        prove every converter: Text {
+          failure_count(remaining.dead_ends, converter) == failures_of(converter)
+        }
+
+        prove every converter: Text {
+          remaining.without.has(converter)
+            == (request.without.has(converter) or is_given_up(converter))
+        }
+
         breakdowns.push(breakdown)
       }
     }
