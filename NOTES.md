@@ -40,7 +40,8 @@
 - A file has to be a regular file. One that's already in the target format is checked and copied.
 - A file fails if its disk keeps access lists but can't say whether it has one.
 - A file that changes while it's being converted isn't delivered, even if only its permissions or
-  links changed. An edit within one tick of the disk's clock from the last one can go unseen.
+  links changed. An edit within one tick of the disk's clock from the last one can go unseen, and so
+  can a link or a folder that's swapped just as a converter starts, and put back before it ends.
 - A converter that fails on one file is still tried on the next, and one bad file doesn't stop the
   rest.
 - A converter's time runs only while it's the earliest in its chain that's still running and isn't
