@@ -2,14 +2,36 @@
 import exec
 import ./inspection { Flaw }
 
+// What was wrong with a stage's output. Only one that writes a file can have any but the first.
+pub type BadOutput =
+  | flawed(Flaw)  // Its bytes failed their check.
+  | folder_over_limit(Int)
+  | no_file
+  | several_files(Int)
+  | not_regular_file
+
+fn BadOutput.description(self) -> Text {
+  match self {
+    :flawed(flaw) => "its output {flaw.description()}"
+    :folder_over_limit(limit) => "its output {Flaw.over_limit(limit).description()}"
+    :no_file => "it wrote no output file"
+    :several_files(count) => "it wrote {count} output files"
+    :not_regular_file => "its output isn't a regular file"
+  }
+}
+
 pub data Ending {
   status: exec.ExitStatus,
   has_all_output: Bool = true,  // It's false if a process that it left behind had to be killed.
-  flaw: Flaw? = none,           // What was wrong with its output.
+  bad_output: BadOutput? = none,
 }
 
 pub spec fn went_well(ending: Ending) -> Bool {
-  ending.status is :exited(0) and ending.has_all_output and ending.flaw is none
+  ending.status is :exited(0) and ending.has_all_output and ending.bad_output is none
+}
+
+pub fn Ending.is_over_limit(self) -> Bool {
+  @bad_output is some(:flawed(:over_limit(_)) | :folder_over_limit(_))
 }
 
 // Says how the stage failed, or returns none if it didn't.
@@ -18,11 +40,9 @@ pub fn Ending.fault(self) -> Text? {
 
   // Bad output is why we stopped a stage, but only a symptom if it failed by itself.
   // Too much output is a fault however it ended, unless its time had already run out.
-  if @flaw is some(flaw)
-      and (@status is :exited(0) | :canceled
-        or (flaw is :over_limit(_) and @status is not :timed_out)) {
-    subject = if flaw is :file_count(_) { "it" } else { "its output" }
-    return "{subject} {flaw.description()}"
+  if @bad_output is some(bad)
+      and (@status is :exited(0) | :canceled or (@is_over_limit() and @status is not :timed_out)) {
+    return bad.description()
   }
 
   match @status {

@@ -4,14 +4,7 @@ import ./formats { Format }
 
 pub type ByteLimit = Int where it > 0, "has to be more than 0"
 
-pub type Flaw =
-  | empty
-  | wrong_opening
-  | not_text
-  | blank
-  | over_limit(Int)
-  | not_regular_file
-  | file_count(Int)  // A converter should have written just one output file.
+pub type Flaw = empty | wrong_opening | not_text | blank | over_limit(Int)
 
 pub fn Flaw.description(self) -> Text {
   match self {
@@ -20,9 +13,6 @@ pub fn Flaw.description(self) -> Text {
     :not_text => "isn't UTF-8 text"
     :blank => "is blank"
     :over_limit(limit) => "was over the limit of {limit} bytes"
-    :not_regular_file => "isn't a regular file"
-    :file_count(0) => "wrote no output file"
-    :file_count(count) => "wrote {count} output files"
   }
 }
 
@@ -99,11 +89,6 @@ pub fn Inspector.add(edit self, chunk: [u8]) -> Flaw? {
 
   if @flaw is none and allowed.size < chunk.size { @flaw = :over_limit(@size) }
   @flaw
-}
-
-// Records a flaw that the stream's bytes can't show, unless it already has one.
-pub fn Inspector.reject(edit self, flaw: Flaw) {
-  if @flaw is none { @flaw = flaw }
 }
 
 // UTF-16 and many binary formats pass for UTF-8, apart from their zero bytes.

@@ -163,7 +163,7 @@ fn run_leg(
 
 // Even an exit with 0 and no file may be how a converter meets a full disk.
 fn may_have_lacked_room(ending: Ending) -> Bool {
-  ending.fault() is not none and ending.flaw is not some(:over_limit(_))
+  ending.fault() is not none and not ending.is_over_limit()
 }
 
 // A full disk is no reason to settle for a lossier route. A write finds a full quota too.

@@ -8,7 +8,7 @@ import system
 import tasks
 import unix { FileInfo }
 import ./drawer { Converter, Drawer }
-import ./endings { Ending }
+import ./endings { BadOutput, Ending }
 import ./inspection { ByteLimit, Inspector }
 import ./pipes { PipeFault, ReadChecker }
 import ./working_folder { WorkingFolder }
@@ -40,6 +40,7 @@ type Stage {
   time_used: Duration = 0s,
   errors: List<u8> = [],
   exit: exec.RunResult? = none,
+  file_fault: BadOutput? = none,  // What was wrong in its output folder, if it has one.
   handed_on: ProofOnly<List<u8>> = proof_only([]),  // Its output that has left the backlog.
 }
   // No byte of good output is dropped or repeated while it waits here.
@@ -95,13 +96,14 @@ fn Stage.ending(self) -> Ending? {
   exit = try @exit
   is_at_end = exit.status is :exited(0) and (exit.complete or not @writes_file)
   flaw = if is_at_end { @inspector.flaw_at_end() } else { @inspector.flaw }
-  Ending { status: exit.status, has_all_output: exit.complete, flaw }
+  bad_output = @file_fault else flaw.map(found => BadOutput.flawed(found))
+  Ending { status: exit.status, has_all_output: exit.complete, bad_output }
 }
 
 // Holds all that's in the stage's output folder to the limit.
 fn Stage.measure_folder(edit self, work: WorkingFolder) {
-  if @inspector.flaw is none and @inspector.max_size is some(limit) and work.is_output_over(limit) {
-    @inspector.reject(:over_limit(limit))
+  if @file_fault is none and @inspector.max_size is some(limit) and work.is_output_over(limit) {
+    @file_fault = :folder_over_limit(limit)
   }
 }
 
@@ -127,10 +129,10 @@ fn Stage.collect_file(edit self, link: Converter, work: WorkingFolder, output: i
 
   exit = @exit else panic("every process has ended")
   @measure_folder(work)
-  if exit.status is not :exited(0) or not exit.complete or @inspector.flaw is not none { return }
+  if exit.status is not :exited(0) or not exit.complete or @file_fault is not none { return }
 
   match work.open_output(link.picks_file_name()) {
-    :flawed(flaw) => @inspector.reject(flaw)
+    :bad(fault) => @file_fault = fault
     :found(file) => {
       var at: Size = 0
       while file.next_at(edit at) is some(chunk) {
@@ -151,7 +153,9 @@ spec fn Stage.is_new(self) -> Bool {
 }
 
 spec fn Stage.has_failed(self) -> Bool {
-  @inspector.flaw is not none or (@ending() is some(ending) and not endings.went_well(ending))
+  @inspector.flaw is not none
+    or @file_fault is not none
+    or (@ending() is some(ending) and not endings.went_well(ending))
 }
 
 type Pipeline { stages: List<Stage> = [], processes: Children<Int>, time_limit: Duration }
@@ -492,13 +496,13 @@ fn Pipeline.watch_folder(edit self, work: WorkingFolder) {
   if not @stages[index].writes_file { return }
   process = @processes.child(index) else return
 
-  if @stages[index].inspector.flaw is not none {
+  if @stages[index].file_fault is not none {
     _ = Exec.signal(process, :kill, true)  // This fails if it has just ended.
     return
   }
 
   @stages[index].measure_folder(work)
-  if @stages[index].inspector.flaw is not none { @stop_from(index) }
+  if @stages[index].file_fault is not none { @stop_from(index) }
 }
 
 // Only the stage that the others are waiting for is charged, so a hang is never blamed on a stage

@@ -7,7 +7,8 @@ import sockets
 import system { FsError }
 import tasks
 import unix { FileControl, Metadata, Process }
-import ./inspection { ByteLimit, Flaw }
+import ./endings { BadOutput }
+import ./inspection { ByteLimit }
 import ./placeholders { Paths }
 
 const name_prefix = ".readable-work-"
@@ -96,20 +97,21 @@ pub fn WorkingFolder.write_input(self, source: io.File) {
   source.read_with(chunk => input.add(chunk))
 }
 
-pub type Output = found(io.File) | flawed(Flaw)
+pub type Output = found(io.File) | bad(BadOutput)
 
 // Opens the file that a converter has written, whose name may have been its own choice.
 pub fn WorkingFolder.open_output(self, has_any_name: Bool) -> Output {
   claim never uses files except [files.read, file_details.set_metadata]
 
-  folder = @open_output_folder() else return :flawed(:file_count(0))
+  folder = @open_output_folder() else return :bad(:no_file)
   ending = ".{@output_extension}"
   names = folder.list_names()
     .filter(name => if has_any_name { name.ends_with(ending) } else { name == "output{ending}" })
 
-  [name] = names else return :flawed(:file_count(names.size))
-  metadata = file_details.metadata_in(folder, name) else return :flawed(:file_count(0))
-  if metadata.kind is not :file { return :flawed(:not_regular_file) }
+  if names.size > 1 { return :bad(:several_files(names.size)) }
+  [name] = names else return :bad(:no_file)
+  metadata = file_details.metadata_in(folder, name) else return :bad(:no_file)
+  if metadata.kind is not :file { return :bad(:not_regular_file) }
 
   // A file with another name may be one of the user's, whose mode has to stay.
   if (metadata.mode & 0o400) == 0 and metadata.links == 1 {
