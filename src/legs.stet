@@ -114,7 +114,7 @@ fn run_leg(
       identical(source, document.path)
     } else {
       work is some(folder)
-        and identical(source, folder.input_path)
+        and identical(source, folder.input_path())
         and any WorkingFolder.write_input(filled, _) returned _ { filled.paths == folder.paths }
         and (so_far is not none
           or after WorkingFolder.write_input returned _ { Original.check_unchanged returned _ })
@@ -139,11 +139,11 @@ fn run_leg(
     var source = document.path
     if so_far is some(file) {
       work.write_input(file)
-      source = work.input_path
+      source = work.input_path()
     } else if leg[0].reads_file() {
       work.write_input(document.open())
       document.check_unchanged()  // Or the copy may be torn.
-      source = work.input_path
+      source = work.input_path()
     }
 
     stages = pipeline.run(leg, tools, source, output, conditions, work)

@@ -10,6 +10,7 @@ import unix { FileInfo }
 import ./drawer { Converter, Drawer }
 import ./endings { BadOutput, Ending }
 import ./inspection { ByteLimit, Inspector }
+import ./interrupts { despite_ctrl_c }
 import ./pipes { PipeFault, ReadChecker }
 import ./working_folder { WorkingFolder }
 
@@ -307,7 +308,7 @@ pub fn run(
     if work is none {
       pipeline.processes.stop_all()
     } else {
-      working_folder.despite_ctrl_c(() => pipeline.processes.stop_all())
+      despite_ctrl_c(() => pipeline.processes.stop_all())
     }
 
     fail e

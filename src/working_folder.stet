@@ -3,12 +3,12 @@ import codec
 import file_details
 import file_trees
 import io
-import sockets
 import system { FsError }
 import tasks
 import unix { FileControl, Metadata, Process }
 import ./endings { BadOutput }
 import ./inspection { ByteLimit }
+import ./interrupts { despite_ctrl_c }
 import ./placeholders { Paths }
 
 const name_prefix = ".readable-work-"
@@ -18,15 +18,31 @@ const random_bytes = 16
 const input_folder = "in"
 const output_folder = "out"
 
+// Where a converter's files are, below the top of the working folder.
+type Layout { input_extension: Text, output_extension: Text }
+
+fn Layout.input_file(self) -> Text { "{input_folder}/input.{@input_extension}" }
+
+fn Layout.output_suffix(self) -> Text { ".{@output_extension}" }
+
+fn Layout.output_name(self) -> Text { "output{@output_suffix()}" }
+
+fn Layout.paths_below(self, top: Str) -> Paths {
+  Paths {
+    input: "{top}/{@input_file()}",
+    output: "{top}/{output_folder}/{@output_name()}",
+    output_folder: "{top}/{output_folder}",
+  }
+}
+
 pub unique type WorkingFolder {
-  pub readonly paths: Paths,
-  pub readonly input_path: Path,
+  pub readonly paths: Paths,  // What its converters are told.
+  layout: Layout,
+  results_path: Path,
   results: io.Folder,
   name: Text,
   folder: io.Folder,
   lock: io.Lock,  // It tells other runs that this one is still going, and a kill releases it.
-  input_name: Text,
-  output_extension: Text,
 }
 
 // The disk ignores permissions, and lets others in.
@@ -48,13 +64,8 @@ pub fn create(results_path: Path, input_extension: Str, output_extension: Str) -
 
   results = io.Folder.open_to_edit(results_path)
   name = name_prefix + codec.hex(Random.bytes(random_bytes))
-  top = "{io.real_path(results_path).trim_suffix("/")}/{name}"
-  input_name = "{input_folder}/input.{input_extension}"
-  paths = Paths {
-    input: "{top}/{input_name}",
-    output: "{top}/{output_folder}/output.{output_extension}",
-    output_folder: "{top}/{output_folder}",
-  }
+  layout = Layout { input_extension, output_extension }
+  paths = layout.paths_below("{io.real_path(results_path).trim_suffix("/")}/{name}")
 
   // Other runs don't clear up during this turn, so none finds the folder before it's locked.
   _turn = results.lock()
@@ -63,8 +74,7 @@ pub fn create(results_path: Path, input_extension: Str, output_extension: Str) -
     fail e
   }
 
-  input_path: Path = "{results_path}/{name}/{input_folder}/input.{input_extension}"
-  WorkingFolder { paths, input_path, results, name, folder, lock, input_name, output_extension }
+  WorkingFolder { paths, layout, results_path, results, name, folder, lock }
 }
 
 fn make_private(results: io.Folder, name: Str) -> (io.Folder, io.Lock) {
@@ -80,6 +90,11 @@ fn make_private(results: io.Folder, name: Str) -> (io.Folder, io.Lock) {
   (folder, lock)
 }
 
+// The input file's path for this program's own use, which its messages may show.
+pub fn WorkingFolder.input_path(self) -> Path {
+  @results_path.inside("{@name}/{@layout.input_file()}") else panic("these are all plain names")
+}
+
 // Makes the input file, as a copy of all of `source`.
 pub fn WorkingFolder.write_input(self, source: io.File) {
   claim never uses files except [files.read, io.Folder.create_new, io.File.add]
@@ -93,7 +108,7 @@ pub fn WorkingFolder.write_input(self, source: io.File) {
 
   claim if succeeds { io.File.read_with returned _ and io.File.add never failed }
 
-  input = @folder.create_new(@input_name, replacing: none, mode: 0o600)
+  input = @folder.create_new(@layout.input_file(), replacing: none, mode: 0o600)
   source.read_with(chunk => input.add(chunk))
 }
 
@@ -104,9 +119,13 @@ pub fn WorkingFolder.open_output(self, has_any_name: Bool) -> Output {
   claim never uses files except [files.read, file_details.set_metadata]
 
   folder = @open_output_folder() else return :bad(:no_file)
-  ending = ".{@output_extension}"
-  names = folder.list_names()
-    .filter(name => if has_any_name { name.ends_with(ending) } else { name == "output{ending}" })
+  names = folder.list_names().filter(name => {
+    if has_any_name {
+      name.ends_with(@layout.output_suffix())
+    } else {
+      name == @layout.output_name()
+    }
+  })
 
   if names.size > 1 { return :bad(:several_files(names.size)) }
   [name] = names else return :bad(:no_file)
@@ -183,11 +202,6 @@ pub fn WorkingFolder.remove(self) {
   claim if succeeds { io.Folder.remove_tree returned _ }
 
   despite_ctrl_c(() => remove_all(@results, @name))
-}
-
-// A second Ctrl-C would otherwise end the program at once, with its working files still there.
-pub fn despite_ctrl_c<E>(clear_up: fn() fails E) {
-  if tasks.is_canceled() { sockets.ignore_signals([:int], clear_up) } else { clear_up() }
 }
 
 fn is_reserved(name: Str) -> Bool {

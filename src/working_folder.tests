@@ -25,6 +25,7 @@ test "the input is a private copy in a hidden folder, beside an empty one for th
     output_folder: "{top}/out",
   }
 
+  expect work.input_path().display() == "results/{work.name}/in/input.wp"
   expect work.name.starts_with(".") and mode_of("results/{work.name}") == 0o700
   expect io.read_text("results/{work.name}/in/input.wp") == "WP claim 1"
   expect mode_of("results/{work.name}/in/input.wp") == 0o600
