@@ -5,4 +5,4 @@ limits src/main.stet
   may read anything
   may edit $--into
   may run anything
-  only src/pipeline may use exec.any_program
+  only src/launch may use exec.any_program

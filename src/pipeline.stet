@@ -6,11 +6,11 @@ import io
 import net { ConnId, Net }
 import system
 import tasks
-import unix { FileInfo }
 import ./drawer { Converter, Drawer }
 import ./endings { BadOutput, Ending }
 import ./inspection { ByteLimit, Inspector }
 import ./interrupts { despite_ctrl_c }
+import ./launch
 import ./pipes { PipeFault, ReadChecker }
 import ./working_folder { WorkingFolder }
 
@@ -28,9 +28,6 @@ pub data StageReport {
 const max_backlog_bytes = 256 << 10
 const kept_error_bytes = 300
 const tick = 250ms
-
-// How long a converter has to clean up when it's stopped, and its helpers have when it exits.
-const grace = 2s
 
 type Stage {
   inspector: Inspector,
@@ -353,23 +350,10 @@ fn Pipeline.start(
         })
   }
 
-  options = exec.Start {
-    input,
-    output: if link.writes_file() { :discard } else { :pipe },
-    error: :pipe,
-    folder: conditions.folder,
-    group: :tree(grace),
-  }
-
-  started = start_process(command_line(link, work), options)
-
-  // A machine that's failing, or short of processes or files, is no reason for a lossier route.
-  if started is :failed(reason) and not is_converters_fault(reason) {
-    fail io.Error { path: link.command[0], reason }
-  }
-
+  output: exec.Stdio = if link.writes_file() { :discard } else { :pipe }
+  started = launch.start(command_line(link, work), input, output, conditions.folder)
   pipe = if started is :started(process) { Exec.stream(process, :input) } else { none }
-  if not @processes.add(@stages.size, started, stop: exec.StopOptions { grace }) {
+  if not @processes.add(@stages.size, started, stop: exec.StopOptions { grace: launch.grace }) {
     panic("each stage has its own number")
   }
 
@@ -379,35 +363,6 @@ fn Pipeline.start(
     writes_file: link.writes_file(),
     input: pipe,
   })
-}
-
-// A start also opens the input file, and its error doesn't say which step failed. So it's tried
-// again with a pipe that stays empty, and if that works, the converter wasn't at fault.
-fn start_process(words: [Text], options: exec.Start) -> exec.StartResult {
-  command = exec.any_program(words[0], words[1..])
-  FileInfo.forget_causes()
-  started = exec.start(command, options)
-  :failed(reason) = started else return started
-  :file(source, _) = options.input else return started
-
-  FileInfo.forget_causes()
-  retried = exec.start(command, exec.Start { ..options, input: :pipe })
-  :started(process) = retried else return retried
-  _ = exec.stop(process, :term, grace)
-  fail io.error(source, reason)
-}
-
-// Judges the start that has just failed. Two of the reasons could mean either, so the system's own
-// error decides. There's none if the start timed out, or if its outcome is unknown.
-fn is_converters_fault(reason: system.FsError) -> Bool {
-  match reason {
-    :too_many | :canceled => false
-    :busy | :other => {
-      FileInfo.take_cause(reason) is some(cause)
-        and cause.name() is not "EAGAIN" | "ENOMEM" | "EIO" | "ESTALE"
-    }
-    else => true
-  }
 }
 
 // Whether each stage's inspector has seen just what its process wrote, and a clean exit is real.
