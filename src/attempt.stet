@@ -7,8 +7,9 @@ import ./endings { Blame, Ending }
 import ./inspection { Flaw, Inspector }
 import ./legs
 import ./original { Original }
-import ./pipeline { Conditions, StageReport }
+import ./pipeline { Conditions }
 import ./routes { Route }
+import ./stages { StageReport }
 
 // The output of a chain in which every stage went well.
 pub type Product {

@@ -5,7 +5,8 @@ import io
 import ./drawer { Converter, Drawer }
 import ./endings { Ending }
 import ./original { Original }
-import ./pipeline { Conditions, StageReport }
+import ./pipeline { Conditions }
+import ./stages { StageReport }
 import ./working_folder { WorkingFolder }
 
 // A disk that has refused a write may still have a few blocks free.

@@ -11,7 +11,9 @@ import ./endings { BadOutput, Ending }
 import ./inspection { ByteLimit, Inspector }
 import ./interrupts { despite_ctrl_c }
 import ./launch
+import ./output_files { is_folder_within, output_in_file }
 import ./pipes { PipeFault, ReadChecker }
+import ./stages { Stage, StageReport }
 import ./working_folder { WorkingFolder }
 
 pub data Conditions {
@@ -20,141 +22,7 @@ pub data Conditions {
   max_output: ByteLimit,  // How many bytes each one may write.
 }
 
-pub data StageReport {
-  ending: Ending,
-  last_words: Text,  // The last line that it wrote to standard error.
-}
-
-const max_backlog_bytes = 256 << 10
-const kept_error_bytes = 300
 const tick = 250ms
-
-type Stage {
-  inspector: Inspector,
-  writes_file: Bool,           // Its inspector then sees nothing until it has exited cleanly.
-  input: ConnId?,              // The pipe that it reads, unless it's the first or couldn't start.
-  backlog: List<u8> = [],      // Its output that the next stage hasn't taken yet.
-  is_held_back: Bool = false,  // The next stage's input is full, so this one isn't being read.
-  time_used: Duration = 0s,
-  errors: List<u8> = [],
-  exit: exec.RunResult? = none,
-  file_fault: BadOutput? = none,  // What was wrong in its output folder, if it has one.
-  handed_on: ProofOnly<List<u8>> = proof_only([]),  // Its output that has left the backlog.
-}
-  // No byte of good output is dropped or repeated while it waits here.
-  claim @inspector.flaw is not none or @handed_on + @backlog == @inspector.stream
-
-fn Stage.release_backlog(edit self, size: Size) {
-  require size <= @backlog.size
-
-  @handed_on = proof_only(@handed_on + @backlog[..size])
-  @backlog.remove_range(0, size)
-}
-
-// Gives the next stage as much of the backlog as it has room for, and returns whether none is left.
-// If that stage has gone, the backlog is dropped, so this one can still finish and be judged by
-// itself, where a shell would have it killed by SIGPIPE.
-//
-// `Children.send` won't do, since a child is killed with no warning if it's stopped while bytes are
-// queued for it there.
-fn Stage.feed(edit self, next_input: ConnId?) -> Bool {
-  claim if succeeds { result == @backlog.is_empty() }
-
-  // Only the bytes that the pipe took leave the backlog, unless nobody is left to read it.
-  claim before Net.write_some(_, bytes) { bytes == old @backlog }
-  claim Stage.release_backlog.calls.size <= 1
-  claim before Stage.release_backlog(_, size) {
-    next_input is none
-      or (last Net.write_some returned :sent(sent) and sent == size)
-      or last Net.is_open returned false
-      or last Net.peek returned :has_input | :broken
-  }
-
-  if next_input is some(pipe) and pipes.write_some(pipe, @backlog) is some(size) {
-    @release_backlog(size)
-  } else {
-    @release_backlog(@backlog.size)
-  }
-
-  @backlog.is_empty()
-}
-
-fn Stage.write_backlog(edit self, output: io.File) {
-  claim before io.File.add(file, bytes) { identical(file, output) and bytes == old @backlog }
-  claim if succeeds {
-    io.File.add.calls.size == 1 and io.File.add returned _ and @backlog.is_empty()
-  }
-
-  output.add(@backlog)
-  @release_backlog(@backlog.size)
-}
-
-// The flaw is the inspector's own, and isn't kept anywhere else, so it can't be lost on the way.
-fn Stage.ending(self) -> Ending? {
-  exit = try @exit
-  is_at_end = exit.status is :exited(0) and (exit.complete or not @writes_file)
-  flaw = if is_at_end { @inspector.flaw_at_end() } else { @inspector.flaw }
-  bad_output = @file_fault else flaw.map(found => BadOutput.flawed(found))
-  Ending { status: exit.status, has_all_output: exit.complete, bad_output }
-}
-
-// Holds all that's in the stage's output folder to the limit.
-fn Stage.measure_folder(edit self, work: WorkingFolder) {
-  if @file_fault is none and @inspector.max_size is some(limit) and work.is_output_over(limit) {
-    @file_fault = :folder_over_limit(limit)
-  }
-}
-
-// Checks the file that the stage wrote as if it were a stream, and adds it to `output`.
-fn Stage.collect_file(edit self, link: Converter, work: WorkingFolder, output: io.File) {
-  claim @exit == old @exit
-    and @inspector.format == old @inspector.format
-    and @inspector.max_size == old @inspector.max_size
-  claim if succeeds {
-    @inspector.stream == old @inspector.stream + output_in_file()
-  }
-
-  // The file is only looked for after a clean exit.
-  claim before WorkingFolder.open_output {
-    (old @exit) is some(exit) and exit.status is :exited(0) and exit.complete
-  }
-
-  // It only passes if its whole folder is within the limit, and it has been read to its end.
-  claim if succeeds and @ending() is some(ending) and endings.went_well(ending) {
-    last io.File.next_at returned none
-      and if @inspector.max_size is some(limit) { is_folder_within(limit) } else { true }
-  }
-
-  exit = @exit else panic("every process has ended")
-  @measure_folder(work)
-  if exit.status is not :exited(0) or not exit.complete or @file_fault is not none { return }
-
-  match work.open_output(link.picks_file_name()) {
-    :bad(fault) => @file_fault = fault
-    :found(file) => {
-      var at: Size = 0
-      while file.next_at(edit at) is some(chunk) {
-        invariant @inspector.stream == old @inspector.stream + output_in_file()
-
-        if @inspector.add(chunk) is not none { return }
-        @backlog.extend(chunk)
-        @write_backlog(output)
-      }
-    }
-  }
-}
-
-fn Stage.has_ended_well(self) -> Bool { @ending() is some(ending) and ending.fault() is none }
-
-spec fn Stage.is_new(self) -> Bool {
-  @exit is none and @inspector.stream.size == 0 and @backlog.size == 0
-}
-
-spec fn Stage.has_failed(self) -> Bool {
-  @inspector.flaw is not none
-    or @file_fault is not none
-    or (@ending() is some(ending) and not endings.went_well(ending))
-}
 
 type Pipeline { stages: List<Stage> = [], processes: Children<Int>, time_limit: Duration }
 
@@ -165,18 +33,8 @@ spec fn output_of(stage: Int) -> [u8] {
   })
 }
 
-// All that has been read from the last stage's output file.
-spec fn output_in_file() -> [u8] {
-  io.File.next_at.calls.flat_map(call => if call.result is some(some(chunk)) { chunk } else { [] })
-}
-
 spec fn whole_output_of(stage: Int, link: Converter) -> [u8] {
   if link.writes_file() { output_of(stage) + output_in_file() } else { output_of(stage) }
-}
-
-spec fn is_folder_within(limit: Int) -> Bool {
-  last WorkingFolder.is_output_over(_, measured_against) returned false
-    and measured_against == limit
 }
 
 // Whether only the first converter reads a file, and only the last writes one.
@@ -313,7 +171,7 @@ pub fn run(
 
   if route.last() is some(link) and link.writes_file() {
     folder = work else panic("a converter that uses files has a working folder")
-    pipeline.stages[route.size - 1].collect_file(link, folder, output)
+    output_files.collect(edit pipeline.stages[route.size - 1], link, folder, output)
   }
 
   pipeline.stages.map(stage => stage.report())
@@ -358,11 +216,7 @@ fn Pipeline.start(
   }
 
   format = tools.format(link.to) else panic("the drawer declares each converter's formats")
-  @stages.push(Stage {
-    inspector: Inspector(format, conditions.max_output),
-    writes_file: link.writes_file(),
-    input: pipe,
-  })
+  @stages.push(Stage(format, conditions.max_output, link.writes_file(), pipe))
 }
 
 // Whether each stage's inspector has seen just what its process wrote, and a clean exit is real.
@@ -457,7 +311,7 @@ fn Pipeline.watch_folder(edit self, work: WorkingFolder) {
     return
   }
 
-  @stages[index].measure_folder(work)
+  output_files.measure(edit @stages[index], work)
   if @stages[index].file_fault is not none { @stop_from(index) }
 }
 
@@ -471,18 +325,10 @@ fn Pipeline.charge(edit self, index: Int, time: Duration) {
 fn Pipeline.handle(edit self, event: children.Event<Int>) {
   match event {
     :output(index, chunk) => {
-      edit stage = @stages[index]
-      is_stopped = stage.inspector.flaw is not none
-      if stage.inspector.add(chunk) is none {
-        stage.backlog.extend(chunk)
-      } else if not is_stopped {
-        @stop_from(index)
-      }
+      is_stopped = @stages[index].inspector.flaw is not none
+      if @stages[index].add_output(chunk) is not none and not is_stopped { @stop_from(index) }
     }
-    :error(index, chunk) => {
-      edit stage = @stages[index]
-      stage.errors = copy concat([stage.errors, chunk]).last_items(kept_error_bytes)
-    }
+    :error(index, chunk) => @stages[index].add_errors(chunk)
     :exited(index, exit) => {
       @stages[index].exit = exit
       if not @stages[index].has_ended_well() { @stop_from(index + 1) }
@@ -517,14 +363,7 @@ fn Pipeline.pass_on(edit self, index: Int) {
   if not stage.inspector.has_good_opening() { return }
 
   is_all_sent = stage.backlog.is_empty() or stage.feed(input)
-  stage.is_held_back = stage.backlog.size > max_backlog_bytes
+  stage.is_held_back = stage.has_full_backlog()
   @processes.pause(index, :output, stage.is_held_back)
   if is_all_sent and stage.has_ended_well() { @processes.close(index + 1) }
-}
-
-fn Stage.report(self) -> StageReport {
-  StageReport {
-    ending: @ending() else panic("every process has ended"),
-    last_words: (@errors.utf8_lossy().trim().lines().last() else "").trim(),
-  }
 }
