@@ -7,6 +7,7 @@ import ./endings { Ending }
 import ./original { Original }
 import ./pipeline { Conditions }
 import ./stages { StageReport }
+import ./wiring { Wiring }
 import ./working_folder { WorkingFolder }
 
 // A disk that has refused a write may still have a few blocks free.
@@ -94,7 +95,7 @@ fn run_leg(
   proved require pipeline.is_leg(leg)
   claim pipeline.run.calls.size <= 1
   claim if succeeds {
-    result.size == leg.size and any pipeline.run(chain, _, _, written, _, _) returned reports {
+    result.size == leg.size and any pipeline.run(chain, _, _, written, _) returned reports {
       chain == leg and identical(written, output) and reports == result
     }
   }
@@ -110,13 +111,14 @@ fn run_leg(
     }
   }
 
-  claim before pipeline.run(_, _, source, _, _, work) {
-    if so_far is none and not leg.any(link => link.reads_file()) {
-      identical(source, document.path)
-    } else {
-      work is some(folder)
-        and identical(source, folder.input_path())
-        and any WorkingFolder.write_input(filled, _) returned _ { filled.paths == folder.paths }
+  claim before pipeline.run(_, _, wiring, _, _) {
+    match wiring {
+      :pipes_only(source) | :from_document(source, _) => so_far is none
+        and not leg.any(link => link.reads_file())
+        and identical(source, document.path)
+      :from_copy(work) => any WorkingFolder.write_input(filled, _) returned _ {
+        filled.paths == work.paths
+      }
         and (so_far is not none
           or after WorkingFolder.write_input returned _ { Original.check_unchanged returned _ })
     }
@@ -127,7 +129,7 @@ fn run_leg(
   claim if succeeds { WorkingFolder.remove never failed }
 
   if so_far is none and not leg.any(link => link.uses_files()) {
-    return pipeline.run(leg, tools, document.path, output, conditions)
+    return pipeline.run(leg, tools, :pipes_only(document.path), output, conditions)
   }
 
   work = working_folder.create(
@@ -137,22 +139,20 @@ fn run_leg(
   )
 
   reports = {
-    var source = document.path
-    if so_far is some(file) {
-      work.write_input(file)
-      source = work.input_path()
-    } else if leg[0].reads_file() {
-      work.write_input(document.open())
-      document.check_unchanged()  // Or the copy may be torn.
-      source = work.input_path()
+    wiring: Wiring = if so_far is none and not leg[0].reads_file() {
+      :from_document(document.path, work)
+    } else {
+      copy_input(document, so_far, work)
+      :from_copy(work)
     }
 
-    stages = pipeline.run(leg, tools, source, output, conditions, work)
-    if leg[leg.size - 1].writes_file() and may_have_lacked_room(stages[leg.size - 1].ending) {
+    stage_reports = pipeline.run(leg, tools, wiring, output, conditions)
+    if leg[leg.size - 1].writes_file()
+        and may_have_lacked_room(stage_reports[leg.size - 1].ending) {
       check_for_room(scratch)
     }
 
-    stages
+    stage_reports
   } catch e {
     work.remove()
     fail e
@@ -160,6 +160,13 @@ fn run_leg(
 
   work.remove()
   reports
+}
+
+fn copy_input(document: Original, so_far: io.File?, work: WorkingFolder) {
+  if so_far is some(file) { return work.write_input(file) }
+
+  work.write_input(document.open())
+  document.check_unchanged()  // Or the copy may be torn.
 }
 
 // Even an exit with 0 and no file may be how a converter meets a full disk.

@@ -60,12 +60,12 @@ spec fn keeps_what_was_asked(route: [Converter]) -> Bool {
 }
 
 // No chain is run, and no route is shown, that loses a feature that any --keep names.
-claim before pipeline.run(route, _, _, _, _, _) { keeps_what_was_asked(route) }
+claim before pipeline.run(leg, _, _, _, _) { keeps_what_was_asked(leg) }
 claim before wording.route_summary(_, _, route) { keeps_what_was_asked(route) }
 claim never uses programs except [pipeline.run]
 
 // Every chain is held to the limit that --max-output gives.
-claim before pipeline.run(_, _, _, _, conditions, _) {
+claim before pipeline.run(_, _, _, _, conditions) {
   any cli.read<Options> returned options { conditions.max_output == options.max_output }
 }
 

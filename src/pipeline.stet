@@ -14,6 +14,7 @@ import ./launch
 import ./output_files { is_folder_within, output_in_file }
 import ./pipes { PipeFault, ReadChecker }
 import ./stages { Stage, StageReport }
+import ./wiring { Wiring }
 import ./working_folder { WorkingFolder }
 
 pub data Conditions {
@@ -24,7 +25,12 @@ pub data Conditions {
 
 const tick = 250ms
 
-type Pipeline { stages: List<Stage> = [], processes: Children<Int>, time_limit: Duration }
+type Pipeline {
+  stages: List<Stage> = [],
+  processes: Children<Int>,
+  conditions: read Conditions,
+  output_folder: read WorkingFolder?,  // Where the last stage writes, if it writes a file.
+}
 
 // All that the stage's process has been reported to write, so far.
 spec fn output_of(stage: Int) -> [u8] {
@@ -38,16 +44,16 @@ spec fn whole_output_of(stage: Int, link: Converter) -> [u8] {
 }
 
 // Whether only the first converter reads a file, and only the last writes one.
-pub spec fn is_leg(route: [Converter]) -> Bool {
-  every index in 1..route.size {
-    not route[index - 1].writes_file() and not route[index].reads_file()
+pub spec fn is_leg(leg: [Converter]) -> Bool {
+  every index in 1..leg.size {
+    not leg[index - 1].writes_file() and not leg[index].reads_file()
   }
 }
 
 // Whether these are the converter's own words, with no change but the working folder's paths.
-spec fn is_command_of(link: Converter, words: [Text], work: read WorkingFolder?) -> Bool {
-  if link.uses_files() and work is some(folder) {
-    words == link.command.map(word => folder.paths.fill_in(word))
+spec fn is_command_of(link: Converter, words: [Text], wiring: Wiring) -> Bool {
+  if link.uses_files() and wiring is :from_document(_, work) | :from_copy(work) {
+    words == link.command.map(word => work.paths.fill_in(word))
   } else {
     words == link.command
   }
@@ -60,20 +66,17 @@ spec fn has_exited_cleanly(stage: Int) -> Bool {
   }
 }
 
-// Feeds `source` through the route, adds the last stage's output to `output` whatever becomes of
-// the chain, and reports on each stage once they have all ended. If the first converter reads a
-// file, that has to be in `work` already, and `source` isn't used.
+// Runs the leg, adds its last stage's output to `output` whatever becomes of the chain, and reports
+// on each stage once they have all ended.
 pub fn run(
-  route: [Converter],
+  leg: [Converter],
   tools: Drawer,
-  source: Path,
+  wiring: Wiring,
   output: io.File,
   conditions: Conditions,
-  work: read WorkingFolder? = none,
 ) -> List<StageReport> {
-  proved require is_leg(route)
-  proved require work is not none or every link in route { not link.uses_files() }
-  claim if succeeds { result.size == route.size }
+  proved require is_leg(leg) and wiring.suits(leg)
+  claim if succeeds { result.size == leg.size }
 
   // The claims of these functions say when a stage may be cut off, or its output let go.
   claim if succeeds { Children<Int>.stop_all never called }
@@ -92,8 +95,8 @@ pub fn run(
     every stage, report in result {
       if endings.went_well(report.ending) {
         has_exited_cleanly(stage)
-          and tools.format(route[stage].to) is some(format)
-          and inspection.fits(whole_output_of(stage, route[stage]), format)
+          and tools.format(leg[stage].to) is some(format)
+          and inspection.fits(whole_output_of(stage, leg[stage]), format)
       }
     }
   }
@@ -102,27 +105,27 @@ pub fn run(
   claim if succeeds {
     every stage, report in result {
       if endings.went_well(report.ending) {
-        whole_output_of(stage, route[stage]).size <= conditions.max_output
+        whole_output_of(stage, leg[stage]).size <= conditions.max_output
       }
     }
   }
 
   // An output file is only looked for after a clean exit. It only passes if it was read to its end,
   // and all of its folder was within the limit.
-  claim before WorkingFolder.open_output { has_exited_cleanly(route.size - 1) }
+  claim before WorkingFolder.open_output { has_exited_cleanly(leg.size - 1) }
   claim if succeeds {
     every stage, report in result {
-      if route[stage].writes_file() and endings.went_well(report.ending) {
+      if leg[stage].writes_file() and endings.went_well(report.ending) {
         last io.File.next_at returned none and is_folder_within(conditions.max_output)
       }
     }
   }
 
-  // The programs that it starts are the route's, in order, and each is filed under its own stage.
+  // The programs that it starts are the leg's, in order, and each is filed under its own stage.
   // A command that can't be started, such as one with no name, has no words.
   claim before exec.start(command, _) {
-    route.get(Children<Int>.add.calls.size) is some(link)
-      and (command.words().is_empty() or is_command_of(link, command.words(), work))
+    leg.get(Children<Int>.add.calls.size) is some(link)
+      and (command.words().is_empty() or is_command_of(link, command.words(), wiring))
   }
 
   claim before Children<Int>.add(_, stage, filed, _, _) {
@@ -133,65 +136,46 @@ pub fn run(
 
   var pipeline = Pipeline {
     processes: Children<Int>.new(max_queued_bytes: 0),
-    time_limit: conditions.time_limit,
+    conditions,
+    output_folder: wiring.output_folder(leg),
   }
 
   {
-    for index, link in route {
+    for index, link in leg {
       invariant pipeline.stages.size == index
       invariant Children<Int>.add.calls.size == index
       invariant every at, stage in pipeline.stages {
         stage.is_new()
-          and tools.format(route[at].to) == stage.inspector.format
+          and tools.format(leg[at].to) == stage.inspector.format
           and stage.inspector.max_size == conditions.max_output
       }
 
-      // The first converter gets the file itself, so it can seek in it, or open /dev/stdin.
-      input: exec.Stdio = if index > 0 {
-        :pipe
-      } else if link.reads_file() {
-        :discard
-      } else {
-        :file(source, :read)
-      }
-
-      pipeline.start(link, tools, input, conditions, work)
+      input: exec.Stdio = if index == 0 { wiring.standard_input(link) } else { :pipe }
+      pipeline.start(link, wiring.command(link), input, tools)
     }
 
-    pipeline.run_to_end(output, work)
+    pipeline.run_to_end(output)
   } catch e {
-    if work is none {
-      pipeline.processes.stop_all()
-    } else {
+    // A second Ctrl-C is how the user stops waiting for a converter. But it ends this program on
+    // the spot, so it's held off if that would leave working files behind.
+    if wiring.has_working_files() {
       despite_ctrl_c(() => pipeline.processes.stop_all())
+    } else {
+      pipeline.processes.stop_all()
     }
 
     fail e
   }
 
-  if route.last() is some(link) and link.writes_file() {
-    folder = work else panic("a converter that uses files has a working folder")
-    output_files.collect(edit pipeline.stages[route.size - 1], link, folder, output)
+  if pipeline.output_folder is some(folder) {
+    last = leg.size - 1
+    output_files.collect(edit pipeline.stages[last], leg[last], folder, output)
   }
 
   pipeline.stages.map(stage => stage.report())
 }
 
-fn command_line(link: Converter, work: read WorkingFolder?) -> List<Text> {
-  if not link.uses_files() { return link.command }
-
-  folder = work else panic("a converter that uses files has a working folder")
-  link.command.map(word => folder.paths.fill_in(word))
-}
-
-fn Pipeline.start(
-  edit self,
-  link: Converter,
-  tools: Drawer,
-  input: exec.Stdio,
-  conditions: Conditions,
-  work: read WorkingFolder?,
-) {
+fn Pipeline.start(edit self, link: Converter, command: [Text], input: exec.Stdio, tools: Drawer) {
   // A converter is only said not to start if it wouldn't with no file to open for it.
   claim before Children<Int>.add(_, _, filed, _, _) {
     filed is not :failed(_) or any exec.start(_, streams) returned :failed(_) | :not_runnable {
@@ -209,14 +193,14 @@ fn Pipeline.start(
   }
 
   output: exec.Stdio = if link.writes_file() { :discard } else { :pipe }
-  started = launch.start(command_line(link, work), input, output, conditions.folder)
+  started = launch.start(command, input, output, @conditions.folder)
   pipe = if started is :started(process) { Exec.stream(process, :input) } else { none }
   if not @processes.add(@stages.size, started, stop: exec.StopOptions { grace: launch.grace }) {
     panic("each stage has its own number")
   }
 
   format = tools.format(link.to) else panic("the drawer declares each converter's formats")
-  @stages.push(Stage(format, conditions.max_output, link.writes_file(), pipe))
+  @stages.push(Stage(format, @conditions.max_output, link.writes_file(), pipe))
 }
 
 // Whether each stage's inspector has seen just what its process wrote, and a clean exit is real.
@@ -233,7 +217,7 @@ spec fn is_up_to_date(stages: [Stage], at_start: [Stage]) -> Bool {
   }
 }
 
-fn Pipeline.run_to_end(edit self, output: io.File, work: read WorkingFolder?) {
+fn Pipeline.run_to_end(edit self, output: io.File) {
   proved require every stage in @stages { stage.is_new() }
   claim if succeeds { is_up_to_date(@stages, old @stages) }
 
@@ -259,7 +243,7 @@ fn Pipeline.run_to_end(edit self, output: io.File, work: read WorkingFolder?) {
     last.write_backlog(output)
 
     // A round may take only microseconds, and the folder may hold many files.
-    if work is some(folder) and Clock.monotonic() - last_look >= tick {
+    if @output_folder is some(folder) and Clock.monotonic() - last_look >= tick {
       @watch_folder(folder)
       last_look = Clock.monotonic()
     }
@@ -295,6 +279,8 @@ fn Pipeline.wait_for_news(edit self, edit reads: ReadChecker) {
   with Net = edit reads { @processes.wait() }
 }
 
+// `:unknown` comes back at once, and means that it can't tell which pipes have room. The next round
+// tries them all anyway, and the sleep keeps those rounds from spinning.
 fn wait_for_room(inputs: [exec.Awaited]) {
   if Exec.wait_for_any(inputs) is :unknown { _ = tasks.sleep(1ms) }
 }
@@ -303,7 +289,6 @@ fn wait_for_room(inputs: [exec.Awaited]) {
 // dropped meanwhile, so it's killed if it's still running at the next look.
 fn Pipeline.watch_folder(edit self, work: WorkingFolder) {
   index = @stages.size - 1
-  if not @stages[index].writes_file { return }
   process = @processes.child(index) else return
 
   if @stages[index].file_fault is not none {
@@ -319,7 +304,7 @@ fn Pipeline.watch_folder(edit self, work: WorkingFolder) {
 // that's merely blocked by it.
 fn Pipeline.charge(edit self, index: Int, time: Duration) {
   @stages[index].time_used += time
-  if @stages[index].time_used >= @time_limit { @processes.set_time_limit(index, 0s) }
+  if @stages[index].time_used >= @conditions.time_limit { @processes.set_time_limit(index, 0s) }
 }
 
 fn Pipeline.handle(edit self, event: children.Event<Int>) {

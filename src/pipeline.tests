@@ -23,7 +23,7 @@ fn run_chain() -> u8 {
 
     output = io.create_new("out", replacing: none)
     conditions = Conditions { folder: ".", time_limit: 1m, max_output }
-    for report in run(route, tools, "in", output, conditions) {
+    for report in run(route, tools, :pipes_only("in"), output, conditions) {
       words = if report.last_words.is_empty() { "" } else { " ({report.last_words})" }
       Console.print("{report.ending.fault() else "ok"}{words}")
     }
@@ -268,5 +268,17 @@ test "however a converter is stopped, and whatever input is waiting, it gets to 
 
     expect process.wait_for_exit(1m) == if stop is :ctrl_c { 130 } else { 1 }
     expect read_file("scratch") is none
+  })
+}
+
+test "with no working files to remove, a second Ctrl-C doesn't wait for a converter" {
+  with_stopped_chain(:ctrl_c, 0, () => {
+    process = start_command("--drawer drawer --into out --from f0 in")
+    for _ in 0..2 {
+      wait(500ms)
+      process.signal(:int)
+    }
+
+    expect process.wait_for_exit(500ms) == 130
   })
 }
