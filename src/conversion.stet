@@ -3,10 +3,10 @@ import io
 import ./attempt { Breakdown }
 import ./delivery
 import ./drawer { Converter, Drawer }
+import ./notes
 import ./original { Original }
 import ./pipeline { Conditions }
 import ./routes { Request, Route }
-import ./wording
 
 // The request has what the failures ruled out, too.
 pub data NoRoute { request: Request }
@@ -110,7 +110,7 @@ pub fn convert(
 
   // The note begins with the summary of the route that made the result.
   claim before delivery.deliver(_, _, product, note, _, _) {
-    wording.route_summary(document.name, request, product.route).bytes.is_prefix_of(note)
+    notes.route_summary(document.name, request, product.route).bytes.is_prefix_of(note)
   }
 
   // It's saved with this document's fingerprint, which is taken before any converter reads it.
@@ -159,7 +159,7 @@ pub fn convert(
     route = routes.cheapest(tools.converters, remaining) else fail NoRoute { request: remaining }
     match attempt.run(route, document, tools, into, conditions) {
       :finished(product) => {
-        note = wording.note(document.name, request, product.route, breakdowns)
+        note = notes.compose(document.name, request, product.route, breakdowns)
         delivery.deliver(folder, name, product, note, fingerprint, document.mode)
         return (folder.name_of(name), note)
       }

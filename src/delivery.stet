@@ -2,13 +2,8 @@
 import io
 import system
 import ./attempt { Product }
+import ./notes
 import ./routes
-import ./wording
-
-// Every note begins with this, which is how one is told from a file of the user's.
-pub const note_heading = "Conversion note\n"
-
-pub fn note_name(result_name: Str) -> Text { "{result_name}.note" }
 
 pub fn draft_name(result_name: Str) -> Text { ".{result_name}.partial" }
 
@@ -19,20 +14,18 @@ pub fn check_name_is_free(folder: io.Folder, name: Str) -> Bool {
   claim if succeeds { io.Folder.exists(path: name) returned false }
   claim if succeeds and result {
     io.Folder.exists(path: draft_name(name)) returned true
-      and io.Folder.open(path: note_name(name)) returned _
+      and io.Folder.open(path: notes.name_beside(name)) returned _
       and any io.File.read_exact(_, at, _) returned some(start) {
-        at == 0 and start == note_heading.bytes
+        at == 0 and start == notes.heading.bytes
       }
   }
 
   if folder.exists(name) { fail folder.error(name, :exists) }
 
-  note = note_name(name)
+  note = notes.name_beside(name)
   stat = folder.stat(note) else return false
-  is_left_over = folder.exists(draft_name(name))
-    and stat.kind is :file
-    and folder.open(note).read_exact(0, note_heading.size) is some(start)
-    and start == note_heading.bytes
+  is_left_over =
+    folder.exists(draft_name(name)) and stat.kind is :file and notes.has_heading(folder.open(note))
   if not is_left_over { fail folder.error(note, :exists) }
 
   true
@@ -53,16 +46,16 @@ pub fn deliver(
   document_mode: Int,
 ) {
   // The note lists what's lost by the route that made this product.
-  proved require note.bytes.contains(wording.loss_line(routes.losses(product.route)))
+  proved require note.bytes.contains(notes.loss_line(routes.losses(product.route)))
 
   // That note is on the disk before the result appears.
   claim before io.Folder.save_new(_, _, saved, _, durable) {
     durable
-      and saved == note_heading.bytes + note.bytes + wording.fingerprint_line(fingerprint).bytes
+      and saved == notes.heading.bytes + note.bytes + notes.fingerprint_line(fingerprint).bytes
   }
 
   claim before io.Folder.rename_new(_, _, delivered, _, _) {
-    delivered == name and io.Folder.save_new(path: note_name(name)) returned _
+    delivered == name and io.Folder.save_new(path: notes.name_beside(name)) returned _
   }
 
   // The result only appears as a finished draft, and all of the product is read to make that.
@@ -105,7 +98,7 @@ pub fn deliver(
 
   claim before io.Folder.remove(_, removed, _) {
     removed == draft_name(name)
-      or (removed == note_name(name)
+      or (removed == notes.name_beside(name)
         and not io.Folder.rename_new returned _
         and (check_name_is_free(name: name) returned true
           or io.Folder.save_new(path: removed) returned _))
@@ -114,7 +107,7 @@ pub fn deliver(
   // Without the lock, two runs could leave one's result beside the other's note.
   _lock = folder.lock()
   has_stray_note = check_name_is_free(folder, name)
-  if has_stray_note { folder.remove(note_name(name)) }
+  if has_stray_note { folder.remove(notes.name_beside(name)) }
 
   mode = 0o600 | (document_mode & 0o066)
   draft = draft_name(name)
@@ -124,10 +117,10 @@ pub fn deliver(
     folder.sync()  // So that a power cut can't leave the note without its draft.
 
     // The copy may have taken minutes, so either name may have been taken since the check.
-    saved_note = note_heading + note + wording.fingerprint_line(fingerprint)
-    folder.save_new(note_name(name), saved_note, mode: mode)
+    folder.save_new(notes.name_beside(name), notes.to_save(note, fingerprint), mode: mode)
     folder.rename_new(draft, name) catch io.Error { reason: :exists, .. } {
-      folder.remove(note_name(name))  // Another program took the name, so this isn't its note.
+      // Another program took the name, so this isn't its note.
+      folder.remove(notes.name_beside(name))
       fail folder.error(name, :exists)
     }
   } catch e {
@@ -154,7 +147,7 @@ fn write_draft(folder: io.Folder, draft: Str, product: Product, mode: Int) {
 
 // Removes the draft, unless this run may have saved its note. Then the next run replaces both.
 fn give_up(folder: io.Folder, name: Str, cause: io.Error) {
-  if cause.reason is :exists or not folder.exists(note_name(name)) {
+  if cause.reason is :exists or not folder.exists(notes.name_beside(name)) {
     folder.remove(draft_name(name))
   }
 }

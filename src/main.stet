@@ -12,6 +12,7 @@ import ./conversion { NoRoute }
 import ./delivery
 import ./drawer { Converter, Drawer }
 import ./inspection { ByteLimit }
+import ./notes
 import ./original { Unidentified }
 import ./pipeline { Conditions }
 import ./pipes { PipeFault }
@@ -61,7 +62,7 @@ spec fn keeps_what_was_asked(route: [Converter]) -> Bool {
 
 // No chain is run, and no route is shown, that loses a feature that any --keep names.
 claim before pipeline.run(leg, _, _, _, _) { keeps_what_was_asked(leg) }
-claim before wording.route_summary(_, _, route) { keeps_what_was_asked(route) }
+claim before notes.route_summary(_, _, route) { keeps_what_was_asked(route) }
 claim never uses programs except [pipeline.run]
 
 // Every chain is held to the limit that --max-output gives.
@@ -154,13 +155,13 @@ fn check_declared(kind: Str, name: Str, is_declared: Bool) {
 fn show_plan(file_name: Str, request: Request, tools: Drawer) {
   claim before Console.print(text) {
     routes.cheapest(tools.converters, request) is some(route)
-      and text == wording.route_summary(file_name, request, route)
+      and text == notes.route_summary(file_name, request, route)
   }
 
   claim fails == (routes.cheapest(tools.converters, request) is none)
 
   route = routes.cheapest(tools.converters, request) else fail NoRoute { request }
-  Console.print(wording.route_summary(file_name, request, route))
+  Console.print(notes.route_summary(file_name, request, route))
 }
 
 fn handle_file(file: cli.File, tools: Drawer, options: Options) {
@@ -183,7 +184,7 @@ fn handle_file(file: cli.File, tools: Drawer, options: Options) {
 
   into = options.into else return show_plan(document.name, request, tools)
   if options.resume and resume.find_delivered(into.path(), document, request) is some(earlier) {
-    note = wording.printable(earlier.note)
+    note = notes.printable(earlier.note)
     Console.print("{note}Delivered earlier: {printf.replace_control_chars(earlier.path)}\n")
     return
   }

@@ -1,10 +1,9 @@
 // Finds the documents that an earlier run has delivered, for --resume. It only ever reads.
 import io
 import ./delivery
-import ./inspection
+import ./notes
 import ./original { Original }
 import ./routes { Request }
-import ./wording { SavedNote }
 
 // The note is all that's saved after its heading, but for the fingerprint.
 pub data Delivered { path: Text, note: Text }
@@ -26,29 +25,29 @@ pub fn find_delivered(into: Path, document: Original, request: Request) -> Deliv
 
   // The note is all of the one beside it, is text, and names this document.
   claim if succeeds and result is some(found) {
-    io.Folder.open(path: delivery.note_name(document.result_name(request.to))) returned _
-      and any wording.split_fingerprint(text) returned some(note) {
+    io.Folder.open(path: notes.name_beside(document.result_name(request.to))) returned _
+      and any notes.split_fingerprint(text) returned some(note) {
         note.text == found.note
           and not text.bytes.has(0)
           and any io.File.read_all returned contents {
-            contents == delivery.note_heading.bytes + text.bytes
+            contents == notes.heading.bytes + text.bytes
           }
       }
-      and wording.file_line(document.name).bytes.is_prefix_of(found.note)
+      and notes.file_line(document.name).bytes.is_prefix_of(found.note)
   }
 
   // That note has the fingerprint that this document has now.
-  claim wording.split_fingerprint.calls.size <= 1
+  claim notes.split_fingerprint.calls.size <= 1
   claim if succeeds and result is not none {
     any Original.fingerprint(source) returned fingerprint {
       identical(source, document)
-        and any wording.split_fingerprint returned some(note) { note.fingerprint == fingerprint }
+        and any notes.split_fingerprint returned some(note) { note.fingerprint == fingerprint }
     }
   }
 
   claim if succeeds and result is some(found) {
-    wording.lists_losses(found.note)
-      and every feature in request.keep { wording.shows_kept(found.note, feature) }
+    notes.lists_losses(found.note)
+      and every feature in request.keep { not notes.shows_lost(found.note, feature) }
   }
 
   look_in(io.Folder.open_to_read(into), document, request) catch e {
@@ -68,27 +67,13 @@ fn look_in(folder: io.Folder, document: Original, request: Request) -> Delivered
     return none
   }
 
-  note = try read_note(folder, name, document.name)
-  if not wording.lists_losses(note.text) { return none }
+  note = try notes.read(folder, name, document.name)
 
   // The earlier run may have required less than this one does.
-  if not request.keep.all(feature => wording.shows_kept(note.text, feature)) { return none }
+  if request.keep.any(feature => notes.shows_lost(note.text, feature)) { return none }
 
   // This comes last, since it reads the whole document.
   if note.fingerprint != document.fingerprint() { return none }
 
   Delivered { path: folder.name_of(name), note: note.text }
-}
-
-// Returns what follows the heading, if this result's note is text and is about this file.
-fn read_note(folder: io.Folder, result_name: Str, file_name: Str) -> SavedNote? {
-  file = folder.open(delivery.note_name(result_name))  // This refuses all but a regular file.
-
-  // Some other file with this name may be too large to read whole.
-  if file.read_exact(0, delivery.note_heading.size) != delivery.note_heading.bytes { return none }
-
-  contents = file.read_all()
-  text = try inspection.clean_text(contents)
-  note = try wording.split_fingerprint(try text.strip_prefix(delivery.note_heading))
-  if note.text.starts_with(wording.file_line(file_name)) { note } else { none }
 }

@@ -8,7 +8,7 @@ table Feature  | text: Str {
   thing        | "thing"
 }
 
-test "a note is printed again unchanged, and shows as kept just what its route didn't lose" (
+test "a note is printed again unchanged, and shows as lost just what its route lost" (
   losses: List<List<Feature>>,
   feature: Feature,
   outside_text: Text,
@@ -32,9 +32,10 @@ test "a note is printed again unchanged, and shows as kept just what its route d
     last_words: forged,
   })
 
-  saved = note(forged, Request { from: "wp", to: "txt" }, route, breakdowns)
+  saved = compose(forged, Request { from: "wp", to: "txt" }, route, breakdowns)
   expect split_fingerprint(saved + fingerprint_line("f00d"))
     == SavedNote { text: saved, fingerprint: "f00d" }
   expect printable(saved) == saved
-  expect shows_kept(saved, feature.text) == not losses.any(lost => lost.has(feature))
+  expect lists_losses(saved)
+  expect shows_lost(saved, feature.text) == losses.any(lost => lost.has(feature))
 }
