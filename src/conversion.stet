@@ -1,4 +1,6 @@
 // Tries routes for one document, from the cheapest on, until one of them works.
+part proofs/conversion
+
 import io
 import ./attempt { Breakdown }
 import ./delivery
@@ -21,18 +23,26 @@ spec fn failures_of(name: Text) -> Int {
   )
 }
 
-// Whether it has failed three times so far, or couldn't start, or ran out of time.
+// Whether the converter couldn't start or ran out of time, which no other input is likely to mend.
+spec fn is_hopeless(breakdown: Breakdown) -> Bool {
+  breakdown.status is :not_runnable | :failed(_) | :timed_out
+}
+
+// The route as far as the converter that failed.
+spec fn failed_chain(breakdown: Breakdown) -> [Converter] {
+  breakdown.earlier + [breakdown.converter]
+}
+
+// Whether it has failed three times so far, or hopelessly.
 spec fn is_given_up(name: Text) -> Bool {
   failures_of(name) >= 3 or any attempt.run returned :broke_down(breakdown) {
-    breakdown.converter.name == name and breakdown.status is :not_runnable | :failed(_) | :timed_out
+    breakdown.converter.name == name and is_hopeless(breakdown)
   }
 }
 
 // Whether an attempt so far began with just these converters, and broke down at the last of them.
 spec fn has_failed(chain: [Converter]) -> Bool {
-  any attempt.run returned :broke_down(breakdown) {
-    breakdown.earlier + [breakdown.converter] == chain
-  }
+  any attempt.run returned :broke_down(breakdown) { failed_chain(breakdown) == chain }
 }
 
 // Whether the request allows this route, and no failure so far has ruled it out.
@@ -45,28 +55,14 @@ spec fn is_left(route: [Converter], converters: [Converter], request: Request) -
 // The cause may be an earlier converter's output that passed its check, so the one that failed
 // usually gets another try behind others.
 fn rule_out(edit request: Request, breakdown: Breakdown) {
-  claim request.from == old request.from
-    and request.to == old request.to
-    and request.keep == old request.keep
-  claim request.dead_ends == old request.dead_ends + [breakdown.earlier + [breakdown.converter]]
-  claim every other: Text {
-    failure_count(request.dead_ends, other)
-      == failure_count(old request.dead_ends, other) + Int(other == breakdown.converter.name)
-  }
-
-  claim every other: Text {
-    request.without.has(other)
-      == ((old request.without).has(other)
-        or (other == breakdown.converter.name
-          and (breakdown.status is :not_runnable | :failed(_) | :timed_out
-            or failure_count(request.dead_ends, other) >= 3)))
-  }
+  claim rules_out(request, old request, breakdown)
 
   name = breakdown.converter.name
-  request.dead_ends.push(breakdown.earlier + [breakdown.converter])
+  dead_end = breakdown.earlier + [breakdown.converter]
+  request.dead_ends.push(dead_end)
   if breakdown.status is :not_runnable | :failed(_) | :timed_out
       or failure_count(request.dead_ends, name) >= max_failures {
-    request.without.push(name)
+    request.given_up.push(name)
   }
 }
 
@@ -83,7 +79,7 @@ pub fn convert(
   conditions: Conditions,
   on_breakdown: fn(Breakdown),
 ) -> (Text, Text) {
-  proved require request.dead_ends.is_empty()
+  proved require request.dead_ends.is_empty() and request.given_up.is_empty()
 
   // No converter is run that loses something required, however many have failed before it.
   claim before attempt.run(route, _, _, _, _) {
@@ -137,25 +133,9 @@ pub fn convert(
   // A converter can only fail so often, so the routes run out in the end.
   var remaining = request, breakdowns = List<Breakdown>()
   loop {
-    invariant every chain: [Converter] {
-      has_failed(chain) == any dead_end in remaining.dead_ends { dead_end == chain }
-    }
+    invariant asks_the_same(remaining, request) and records_failures(remaining)
 
-    invariant every converter: Text {
-      failure_count(remaining.dead_ends, converter) == failures_of(converter)
-    }
-
-    invariant every converter: Text {
-      remaining.without.has(converter) == (request.without.has(converter) or is_given_up(converter))
-    }
-
-    prove every other: [Converter] {
-      is_left(other, tools.converters, request)
-        == routes.leads_to(request.to, other, tools.converters, remaining)
-    } by {
-      routes.ruling_out(request.to, other, tools.converters, request, remaining)
-    }
-
+    proof routes.ruling_out_all(tools.converters, request, remaining)
     route = routes.cheapest(tools.converters, remaining) else fail NoRoute { request: remaining }
     match attempt.run(route, document, tools, into, conditions) {
       :finished(product) => {
@@ -165,36 +145,7 @@ pub fn convert(
       }
       :broke_down(breakdown) => {
         on_breakdown(breakdown)
-        prove every converter: Text {
-          failures_of(converter)
-            == failure_count(remaining.dead_ends, converter)
-              + Int(converter == breakdown.converter.name)
-        }
-
-        prove every chain: [Converter] {
-          has_failed(chain)
-            == (breakdown.earlier + [breakdown.converter] == chain
-              or any dead_end in remaining.dead_ends { dead_end == chain })
-        }
-
-        prove every converter: Text {
-          (request.without.has(converter) or is_given_up(converter))
-            == (remaining.without.has(converter)
-              or (converter == breakdown.converter.name
-                and (breakdown.status is :not_runnable | :failed(_) | :timed_out
-                  or failures_of(converter) >= 3)))
-        }
-
         rule_out(edit remaining, breakdown)
-        prove every converter: Text {
-          failure_count(remaining.dead_ends, converter) == failures_of(converter)
-        }
-
-        prove every converter: Text {
-          remaining.without.has(converter)
-            == (request.without.has(converter) or is_given_up(converter))
-        }
-
         breakdowns.push(breakdown)
       }
     }

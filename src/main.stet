@@ -13,7 +13,7 @@ import ./delivery
 import ./drawer { Converter, Drawer }
 import ./inspection { ByteLimit }
 import ./notes
-import ./original { Unidentified }
+import ./original { Original, Unidentified }
 import ./pipeline { Conditions }
 import ./pipes { PipeFault }
 import ./resume
@@ -94,34 +94,34 @@ claim before exec.start(_, streams) {
     and streams.error is :pipe
 }
 
-// Whether this is just what the command line asks for, of a drawer and a document that were read.
+// Whether this is just what the command line asks for, of the drawer and the document last read.
 spec fn is_as_asked(request: Request, converters: [Converter]) -> Bool {
   any cli.read<Options> returned options {
     request.to == options.to and request.keep == options.keep and request.without == options.without
   }
     and request.dead_ends.is_empty()
+    and request.given_up.is_empty()
     and any drawer.parse returned parsed { parsed.converters == converters }
-    and any original.examine returned document { document.format == request.from }
+    and last original.examine returned examined
+    and examined.format == request.from
+}
+
+spec fn is_last_examined(document: Original) -> Bool {
+  last original.examine returned examined and identical(examined, document)
 }
 
 claim before show_plan(_, request, tools) { is_as_asked(request, tools.converters) }
 
+// A conversion goes by this very document, and so by its format and its permissions.
 claim before conversion.convert(document, request, tools, _, _, _) {
-  is_as_asked(request, tools.converters) and request.from == document.format
+  is_as_asked(request, tools.converters) and is_last_examined(document)
 }
 
 // Whether a file is done is judged by all that this run requires, and by this very document.
 claim before resume.find_delivered(_, document, request) {
   any cli.read<Options> returned options {
     options.resume and request.to == options.to and request.keep == options.keep
-  }
-    and last original.examine returned examined
-    and identical(examined, document)
-}
-
-// The permissions that its result is held to are this document's, and not an earlier one's.
-claim before conversion.convert(document, _, _, _, _, _) {
-  last original.examine returned examined and examined.mode == document.mode
+  } and is_last_examined(document)
 }
 
 // Why nothing can be done for any of the files.

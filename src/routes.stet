@@ -9,9 +9,12 @@ pub type Route = List<Converter>
 pub data Request {
   from: Text,
   to: Text,
-  keep: List<Text> = [],        // The features that the user requires.
-  without: List<Text> = [],     // The converters that are left out of every route.
+  keep: List<Text> = [],     // The features that the user requires.
+  without: List<Text> = [],  // The converters that the user has left out.
+
+  // What failures on this file have ruled out.
   dead_ends: List<Route> = [],  // No route may begin with one of these.
+  given_up: List<Text> = [],    // No route may have one of these converters.
 }
 
 // Whether `route` is a chain of these converters that leads from the request's format to `end`,
@@ -38,6 +41,7 @@ pub spec fn leads_to(
 
 spec fn may_follow(link: Converter, earlier: [Converter], request: Request) -> Bool {
   not request.without.has(link.name)
+    and not request.given_up.has(link.name)
     and every feature in request.keep { not link.loses.has(feature) }
     and link.to != request.from
     and every other in earlier { other.to != link.to }
@@ -71,7 +75,9 @@ pub fn losses(route: [Converter]) -> List<Text> {
 }
 
 fn Request.allows(self, converter: Converter) -> Bool {
-  not @without.has(converter.name) and not @keep.any(feature => converter.loses.has(feature))
+  not @without.has(converter.name)
+    and not @given_up.has(converter.name)
+    and not @keep.any(feature => converter.loses.has(feature))
 }
 
 // Lower is better. At the same cost, fewer losses win, and then fewer converters.

@@ -28,6 +28,7 @@ test "what the user requires rules out a cheaper route, or all of them" {
 
 test "a converter that's ruled out is planned around" {
   expect names(office(), Request { ..to_text, without: ["wpd2rtf"] }) == "direct"
+  expect names(office(), Request { ..to_text, given_up: ["wpd2rtf"] }) == "direct"
 }
 
 test "a dead end rules out only the routes that begin with it" {

@@ -21,7 +21,7 @@ pub fn why_no_route(converters: [Converter], request: Request) -> Text {
   }
 
   // The ones that the user left out come first, and then each that failed, given up or not.
-  named = request.without.filter(name => not failed.has(name)) + failed
+  named = request.without + failed
   var text = "no route from {request.from} to {request.to}"
   if not named.is_empty() { text += " without {named.join(", ")}" }
 

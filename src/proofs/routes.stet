@@ -2,8 +2,8 @@
 // left.
 part of routes
 
-// A stricter request takes away the routes that have a converter that it leaves out, or that begin
-// with one of its dead ends, and no others.
+// A stricter request takes away the routes that have a converter that it has given up, or that
+// begin with one of its dead ends, and no others.
 pub proof fn ruling_out(
   end: Text,
   route: [Converter],
@@ -11,18 +11,20 @@ pub proof fn ruling_out(
   request: Request,
   stricter: Request,
 ) {
-  require stricter.from == request.from and stricter.keep == request.keep
-  require every name in request.without { stricter.without.has(name) }
+  require stricter.from == request.from
+    and stricter.keep == request.keep
+    and stricter.without == request.without
+  require every name in request.given_up { stricter.given_up.has(name) }
   require every dead_end in request.dead_ends { stricter.dead_ends.has(dead_end) }
   claim leads_to(end, route, converters, stricter)
     == (leads_to(end, route, converters, request)
-      and every link in route { not stricter.without.has(link.name) }
+      and every link in route { not stricter.given_up.has(link.name) }
       and every dead_end in stricter.dead_ends {
         dead_end.size == 0 or not dead_end.is_prefix_of(route)
       })
 
   claim if leads_to(end, route, converters, request) {
-    every link in route { not request.without.has(link.name) }
+    every link in route { not request.given_up.has(link.name) }
       and every dead_end in request.dead_ends {
         dead_end.size == 0 or not dead_end.is_prefix_of(route)
       }
@@ -30,6 +32,24 @@ pub proof fn ruling_out(
 
   if route.last() is some(last) {
     ruling_out(last.from, route[..route.size - 1], converters, request, stricter)
+  }
+}
+
+// The same for every route at once, where nothing was ruled out before.
+pub proof fn ruling_out_all(converters: [Converter], request: Request, stricter: Request) {
+  require stricter.from == request.from
+    and stricter.keep == request.keep
+    and stricter.without == request.without
+  require request.given_up.is_empty() and request.dead_ends.is_empty()
+  claim every route: [Converter] {
+    leads_to(request.to, route, converters, stricter)
+      == (leads_to(request.to, route, converters, request)
+        and every link in route { not stricter.given_up.has(link.name) }
+        and every size in 1..=route.size {
+          not any dead_end in stricter.dead_ends { dead_end == route[..size] }
+        })
+  } by {
+    ruling_out(request.to, route, converters, request, stricter)
   }
 }
 
