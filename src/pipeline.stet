@@ -3,12 +3,11 @@
 import children { Children }
 import exec { Exec }
 import io
-import net { ConnId, Net }
-import system
+import net { Net }
 import tasks
 import ./drawer { Converter, Drawer }
-import ./endings { BadOutput, Ending }
-import ./inspection { ByteLimit, Inspector }
+import ./endings
+import ./inspection { ByteLimit }
 import ./interrupts { despite_ctrl_c }
 import ./launch
 import ./output_files { is_folder_within, output_in_file }

@@ -20,8 +20,7 @@ pub fn why_no_route(converters: [Converter], request: Request) -> Text {
     if dead_end.last() is some(link) { failed.push_unique(link.name) }
   }
 
-  // The ones that the user left out come first, and then each that failed, given up or not.
-  named = request.without + failed
+  named = request.without + failed  // Each that failed is named, whether or not it was given up.
   var text = "no route from {request.from} to {request.to}"
   if not named.is_empty() { text += " without {named.join(", ")}" }
 
