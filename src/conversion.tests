@@ -1,8 +1,8 @@
 // Runs the real main on generated drawers in which some converters are broken, and compares what it
 // does with trying every route.
 import exec { Script }
-import server/scenarios { read_file, run_command }
-import ./main
+import server/scenarios { read_file }
+import ./helpers { on_machine, writes }
 
 with scenarios
 
@@ -53,10 +53,10 @@ fn Edge.output(self, name: Str) -> Text {
 
 fn Edge.script(self, name: Str) -> Script {
   match @behavior {
-    :works | :cuts_short => Script { steps: [:read_to_end, :stdout(@output(name))] }
+    :works | :cuts_short => writes(@output(name))
     :needs_whole => Script { steps: [:read_until("."), :read_to_end, :stdout(@output(name))] }
     :exits_with_1 => Script { code: 1, steps: [:read_to_end, :stdout(@output(name))] }
-    :writes_junk => Script { steps: [:read_to_end, :stdout("junk")] }
+    :writes_junk => writes("junk")
     :hangs => Script { steps: [:sleep(1h)] }
     :cannot_start => Script { runnable: false }
   }
@@ -144,11 +144,10 @@ fn lines_after(prefix: Str, text: Str) -> List<Text> {
 }
 
 fn expect_best_working_route(edges: [Edge], required: Features) {
-  files: [(Str, [u8])] = [("drawer", drawer_text(edges)), ("a", "F0.")]
-  scenarios.run(main.main, autostart: false, files: files, () => {
+  on_machine([("drawer", drawer_text(edges)), ("a", "F0.")], [], () => {
     for index, edge in edges { Exec.register("c{index}", edge.script("c{index}")) }
     keep = required.names().map(name => " --keep {name}").join("")
-    result = run_command("--drawer drawer --into out --timeout 1s --to f3 a{keep}")
+    result = helpers.convert("--timeout 1s --to f3 a{keep}")
 
     trial = expect_fair_trial(edges, required)
     complaints = lines_after("readable: a: ", result.stderr)

@@ -1,12 +1,11 @@
 // Runs the real main with fake converters that work on files. test/files.sh uses real ones.
 import exec { Script }
 import file_details
-import server/scenarios {
-  CommandResult, main_host, read_file, run_command, start_command, wait, write_file,
-}
 import sim
 import system
 import tasks
+import server/scenarios { CommandResult, main_host, read_file, run_command, wait, write_file }
+import ./helpers { convert, start_converting }
 import ./main
 
 with scenarios
@@ -141,7 +140,7 @@ fn with_chain(links: [Link], scene: fn()) {
   scenarios.run(main.main, autostart: false, files: files, other_programs: run_converter, scene)
 }
 
-const command = "--drawer drawer --into out --from f0 --timeout 1m doc"
+const arguments = "--from f0 --timeout 1m doc"
 const max_output = 1000
 
 fn output_names() -> List<Text> {
@@ -151,7 +150,7 @@ fn output_names() -> List<Text> {
 // The first converter to fail is named, or else the result is right. No working file is left.
 fn expect_fair_outcome(links: [Link]) {
   with_chain(links, () => {
-    result = run_command("{command} --max-output {max_output}")
+    result = convert("{arguments} --max-output {max_output}")
     expect read_file("doc") == "DOC"
 
     var expected = "DOC", failure: Text? = none
@@ -200,12 +199,12 @@ test "every conduct is judged, wherever its output goes" {
 
 test "waiting for an input file doesn't use up a converter's time" {
   slow = Link { conduct: :works_slowly, reads_file: true }
-  with_chain([slow, slow, slow], () => { expect run_command(command).exit_code == 0 })
+  with_chain([slow, slow, slow], () => { expect convert(arguments).exit_code == 0 })
 }
 
 test "the copy of the document has no limit" {
   with_chain([Link { conduct: :writes_nothing, reads_file: true }], () => {
-    _ = run_command("{command} --max-output 1")
+    _ = convert("{arguments} --max-output 1")
     expect read_file("seen/0") == "DOC"
   })
 }
@@ -226,7 +225,7 @@ test "an input file that doesn't fit on the disk fails the document, and nobody 
   with_chain(links, () => {
     write_file("doc", "DOC" + ".".repeat(100_000))
     main_host().edit_disk(disk => { disk.free_bytes = free_bytes })
-    result = run_command(command)
+    result = convert(arguments)
     expect result.exit_code == 1 and result.stderr.lines().size == 1
     expect result.stderr.contains("/in/input.f") and not result.stderr.contains("failed")
     expect Exec.calls.size == links.size - 1 and output_names().is_empty()
@@ -237,8 +236,8 @@ test "a converter that finds the disk full isn't blamed, unless it's over the li
   with_chain([Link { outlet: :file }], () => {
     write_file("doc", "DOC" + ".".repeat(200_000))
     main_host().edit_disk(disk => { disk.free_bytes = 100_000 })
-    expect run_command(command).stderr == "readable: doc: out: the disk is full\n"
-    expect run_command("{command} --max-output 50000").stderr.lines()[0]
+    expect convert(arguments).stderr == "readable: doc: out: the disk is full\n"
+    expect convert("{arguments} --max-output 50000").stderr.lines()[0]
       == "readable: doc: c0 failed: its output was over the limit of 50000 bytes"
     expect output_names().is_empty()
   })
@@ -250,7 +249,7 @@ test "a document that's rewritten as it's copied is never seen in part" {
     (result, was_rewritten) = sim.pause_at_file_operation(
       operation,
       1m,
-      () => run_command(command),
+      () => convert(arguments),
       _ => write_file("doc", "DO"),
     )
 
@@ -265,7 +264,7 @@ test "wherever a signal lands, no working file is left" {
   with_chain([Link { reads_file: true, outlet: :file }, Link {}], () => {
     write_file("out/mine", "")
     operation = each(1..=260)
-    process = start_command(command)
+    process = start_converting(arguments)
     (_, was_signaled) = sim.pause_at_file_operation(
       operation,
       1m,
@@ -282,7 +281,7 @@ test "wherever a signal lands, no working file is left" {
 test "a second Ctrl-C, while a converter is slow to stop, leaves no working file either" {
   with_chain([Link { conduct: :hangs, reads_file: true }], () => {
     Exec.register("hangs", Script { ignores_signals: true, steps: [:sleep(1h)] })
-    process = start_command(command)
+    process = start_converting(arguments)
     for _ in 0..3 {
       wait(500ms)
       process.signal(:int)
@@ -295,8 +294,8 @@ test "a second Ctrl-C, while a converter is slow to stop, leaves no working file
 test "wherever a kill or a power cut lands, the next run clears up, even if it delivers nothing" {
   with_chain([Link { reads_file: true, outlet: :file }], () => {
     write_file("out/mine", "")
-    _ = simulate(() => run_command(command))
-    expect run_command("--drawer drawer --into out missing").exit_code == 1
+    _ = simulate(() => convert(arguments))
+    expect convert("missing").exit_code == 1
     expect not output_names().any(name => name.starts_with(".readable"))
     expect read_file("out/mine") == "" and read_file("doc") == "DOC"
   })
@@ -309,8 +308,8 @@ test "a run never clears up the files of one that's still going" {
     (first, second) = sim.pause_at_file_operation(
       operation,
       5s,  // The second run may wait this long for a lock, and after 10 s it would say so.
-      () => run_command(command),
-      _ => run_command("--drawer drawer --into out --from txt memo"),
+      () => convert(arguments),
+      _ => convert("--from txt memo"),
     )
 
     if operation == 200 { expect second is none }  // So no operation was left out.
@@ -322,7 +321,7 @@ test "a run never clears up the files of one that's still going" {
 test "a disk that can't keep files private fails the document" {
   with_chain([Link { reads_file: true }], () => {
     main_host().edit_disk(disk => { disk.fixed_mode = 0o755 })
-    expect run_command(command) == CommandResult {
+    expect convert(arguments) == CommandResult {
       exit_code: 1,
       stderr: "readable: doc: the results folder's disk would let others read the working files\n",
     }

@@ -7,8 +7,9 @@ import system { FsError }
 import unix { SystemError }
 import server/scenarios {
   CommandResult, HostProcess, check_all_or_nothing, check_concurrent, main_host, read_file,
-  remove_file, run_command, start_command, wait, write_file,
+  remove_file, run_command, wait, write_file,
 }
+import ./helpers { convert, on_machine, refusal, start_converting, writes }
 
 with scenarios
 
@@ -46,26 +47,18 @@ const office_drawer = """
   """
 
 fn in_office(scene: fn()) {
-  files: [(Str, [u8])] = [("drawer", office_drawer), ("a.wpd", "WPC claim 1"), ("memo", "OLE")]
-  scenarios.run(main, autostart: false, files: files, () => {
-    Exec.register("wpd2rtf", writes("RTF claim 1"))
-    Exec.register("unrtf", writes("claim 1, by way of RTF"))
-    Exec.register("wpd2txt", writes("claim 1, directly"))
-    scene()
-  })
-}
-
-fn writes(text: Str) -> Script { Script { steps: [:read_to_end, :stdout(text)] } }
-
-fn convert(arguments: Str) -> CommandResult {
-  run_command("--drawer drawer --into out {arguments}")
+  on_machine(
+    [("drawer", office_drawer), ("a.wpd", "WPC claim 1"), ("memo", "OLE")],
+    [
+      ("wpd2rtf", "RTF claim 1"),
+      ("unrtf", "claim 1, by way of RTF"),
+      ("wpd2txt", "claim 1, directly"),
+    ],
+    scene,
+  )
 }
 
 fn plan(arguments: Str) -> CommandResult { run_command("--drawer drawer --plan {arguments}") }
-
-fn refusal(exit_code: Int, message: Str) -> CommandResult {
-  CommandResult { exit_code, stderr: "readable: {message}\n" }
-}
 
 const cheapest_route = """
   File: a.wpd
@@ -411,7 +404,7 @@ test "no draft is ever more open than its document, even if an open file takes i
 
     path = each("out/a.wpd.txt", "out/a.wpd.txt.note")
     operation = each(1..=70)
-    process = start_command("--drawer drawer --into out a.wpd")
+    process = start_converting("a.wpd")
     (_, was_saved) = sim.pause_at_file_operation(
       operation,
       1m,
@@ -634,7 +627,7 @@ test "a signal ends the run, and isn't taken for a converter's failure" {
   in_office(() => {
     write_file("b.wpd", "WPC claim 2")
     Exec.register("unrtf", Script { steps: [:stdout("claim"), :sleep(1h)] })
-    process = start_command("--drawer drawer --into out a.wpd b.wpd")
+    process = start_converting("a.wpd b.wpd")
     wait(5s)
     process.signal(:term)
     expect process.wait_for_exit(5s) == 143
@@ -646,7 +639,7 @@ test "a signal ends the run, and isn't taken for a converter's failure" {
 test "wherever a signal lands, a rerun isn't refused for what the run left" {
   in_office(() => {
     operation = each(1..=70)
-    process = start_command("--drawer drawer --into out a.wpd")
+    process = start_converting("a.wpd")
     (_, was_signaled) = sim.pause_at_file_operation(
       operation,
       1m,

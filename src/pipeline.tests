@@ -1,7 +1,8 @@
 // These tests run chains of fake converters, in simulated time. test/run.sh uses real ones.
-import exec { Script, ScriptStep }
+import exec { Script }
 import sockets
-import server/scenarios { main_host, read_file, run_command, start_command, wait }
+import server/scenarios { main_host, read_file, run_command, wait }
+import ./helpers { start_converting, writes }
 import ./main
 
 with scenarios
@@ -51,8 +52,6 @@ fn expect_endings(a: Script, b: Script, c: Script, expected: Str, check: fn() = 
 }
 
 fn nothing_more() {}
-
-fn writes(text: Str) -> Script { Script { steps: [:read_to_end, :stdout(text)] } }
 
 // More than the pipes and queues between two stages can hold.
 fn long_stream() -> Text { "X:" + "word ".repeat(200_000) }
@@ -258,7 +257,7 @@ fn with_stopped_chain(stop: Stop, waiting_bytes: Size, scene: fn()) {
 test "however a converter is stopped, and whatever input is waiting, it gets to clean up" {
   stop = each(Stop.all)
   with_stopped_chain(stop, each(0, 60_000, 100_000, 300_000, 1_000_000), () => {
-    process = start_command("--drawer drawer --into out --from f0 --timeout 20s in")
+    process = start_converting("--from f0 --timeout 20s in")
     wait(5s)
     expect read_file("scratch") is not none
     if stop is :ctrl_c { process.signal(:int) }
@@ -273,7 +272,7 @@ test "however a converter is stopped, and whatever input is waiting, it gets to 
 
 test "with no working files to remove, a second Ctrl-C doesn't wait for a converter" {
   with_stopped_chain(:ctrl_c, 0, () => {
-    process = start_command("--drawer drawer --into out --from f0 in")
+    process = start_converting("--from f0 in")
     for _ in 0..2 {
       wait(500ms)
       process.signal(:int)

@@ -1,6 +1,7 @@
 // Runs the real main while one read or write of a pipe fails. test/faults.sh fails real ones.
 import exec { Script }
-import server/scenarios { read_file, run_command }
+import server/scenarios { read_file }
+import ./helpers { convert, writes }
 import ./main
 
 with scenarios
@@ -92,8 +93,8 @@ test "whichever read or write of a pipe fails, the result is whole, or the file 
   files: [(Str, [u8])] = [("drawer", chain_drawer), ("a", "DOC")]
   scenarios.run(() => run_with(fault, call), autostart: false, files: files, () => {
     Exec.register("first", Script { steps: [:stderr("working"), :stdout(text)] })
-    Exec.register("second", Script { steps: [:read_to_end, :stdout(text)] })
-    result = run_command("--drawer drawer --into out --from doc a")
+    Exec.register("second", writes(text))
+    result = convert("--from doc a")
     if call == 1 { expect result.exit_code == 1 }
     if call == 40 { expect result.exit_code == 0 }  // So no call was left out.
 

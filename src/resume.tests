@@ -2,12 +2,12 @@
 import exec { Script }
 import file_details
 import io
-import server/scenarios {
-  CommandResult, main_host, read_file, read_file_bytes, remove_file, run_command, start_command,
-  write_file,
-}
 import sim
 import system { FileTime }
+import server/scenarios {
+  CommandResult, main_host, read_file, read_file_bytes, remove_file, run_command, write_file,
+}
+import ./helpers { convert, on_machine, start_converting, writes }
 import ./main
 
 with scenarios
@@ -37,17 +37,12 @@ const rough_converter = """
     run rough
   """
 
-fn in_office(scene: fn()) {
-  files: [(Str, [u8])] = [("drawer", picky_drawer), ("a", "WP first"), ("b", "WP odd")]
-  scenarios.run(main.main, autostart: false, files: files, () => {
-    Exec.register("picky", Script { steps: [:read_to_end, :stdout("all of it")] })
-    Exec.register("rough", Script { steps: [:read_to_end, :stdout("most of it")] })
-    scene()
-  })
-}
-
-fn convert(arguments: Str) -> CommandResult {
-  run_command("--drawer drawer --into out {arguments}")
+fn with_batch(scene: fn()) {
+  on_machine(
+    [("drawer", picky_drawer), ("a", "WP first"), ("b", "WP odd")],
+    [("picky", "all of it"), ("rough", "most of it")],
+    scene,
+  )
 }
 
 fn resume(arguments: Str) -> CommandResult { convert("--resume {arguments}") }
@@ -90,7 +85,7 @@ fn set_modified(path: Path, time: FileTime) {
 }
 
 test "a batch is picked up where it stopped, whatever has become of the drawer's routes" {
-  in_office(() => {
+  with_batch(() => {
     expect resume("a") == CommandResult { stdout: delivered(picky_note("a"), "a") }
     Exec.register("picky", Script { code: 1 })
     expect resume("a b").exit_code == 1
@@ -108,7 +103,7 @@ test "a batch is picked up where it stopped, whatever has become of the drawer's
 }
 
 test "--resume is a mistake with --plan" {
-  in_office(() => {
+  with_batch(() => {
     result = run_command("--drawer drawer --plan --resume a")
     expect result.exit_code == 2 and result.stdout == ""
     expect result.stderr.contains("--resume goes with --into")
@@ -116,7 +111,7 @@ test "--resume is a mistake with --plan" {
 }
 
 test "the options for converting don't bear on what's done" {
-  in_office(() => {
+  with_batch(() => {
     expect convert("a").exit_code == 0
     options = each("", "--without picky", "--from txt", "--max-output 1", "--keep pages")
     expect_passed_over("a {options}", picky_note("a"))
@@ -124,7 +119,7 @@ test "the options for converting don't bear on what's done" {
 }
 
 test "a result that lost what's now required doesn't count as delivered" {
-  in_office(() => {
+  with_batch(() => {
     write_file("drawer", picky_drawer + rough_converter)
     Exec.register("picky", Script { code: 1 })
     expect convert("a").exit_code == 0
@@ -137,7 +132,7 @@ test "a result that lost what's now required doesn't count as delivered" {
 }
 
 test "what the user adds to a note is printed, safely and in whole lines" {
-  in_office(() => {
+  with_batch(() => {
     expect convert("a").exit_code == 0
     (added, shown) = each(
       ("\nSee\t§ 112.\n\n", "\nSee\t§ 112.\n\n"),
@@ -151,7 +146,7 @@ test "what the user adds to a note is printed, safely and in whole lines" {
 }
 
 test "writing on a note doesn't hide a loss" {
-  in_office(() => {
+  with_batch(() => {
     expect convert("a").exit_code == 0
     losses = each("Lost: pages (ask why)\n", "Lost: pages\r\n", "Lost: time\nLost: pages\n")
     edit_note("Lost: nothing\n", losses)
@@ -161,7 +156,7 @@ test "writing on a note doesn't hide a loss" {
 }
 
 test "a file that's done still has to be opened and identified" {
-  in_office(() => {
+  with_batch(() => {
     expect convert("a").exit_code == 0
     if each(true, false) { remove_file("a") } else { write_file("drawer", "format txt") }
     expect_refused_as_usual("a")
@@ -169,7 +164,7 @@ test "a file that's done still has to be opened and identified" {
 }
 
 test "a file isn't done because one with a similar name is" {
-  in_office(() => {
+  with_batch(() => {
     (first, second) = each(("a", "other/a"), ("other/a", "a"), ("a", "./a"))
     write_file("other/a", each("WP another", "WP first"))
     expect convert(first).exit_code == 0
@@ -178,7 +173,7 @@ test "a file isn't done because one with a similar name is" {
 }
 
 test "a document may be older than its result, or newer" {
-  in_office(() => {
+  with_batch(() => {
     expect convert("a").exit_code == 0
     set_modified("out/a.txt", FileTime.from_seconds(1000, 5))
     set_modified("a", FileTime.from_seconds(1000, each(4, 5, 6)))
@@ -187,7 +182,7 @@ test "a document may be older than its result, or newer" {
 }
 
 test "a file isn't done once an older version has replaced it" {
-  in_office(() => {
+  with_batch(() => {
     expect convert("a").exit_code == 0
     write_file("a", "WP other")
     set_modified("a", FileTime.from_seconds(1000, 0))
@@ -202,7 +197,7 @@ fn edit_note(old_text: Str, new_text: Str) {
 }
 
 test "a file isn't done once its result is emptied, or its note has no line of losses" {
-  in_office(() => {
+  with_batch(() => {
     expect convert("a").exit_code == 0
     if each(true, false) { write_file("out/a.txt", "") } else { edit_note("Lost: nothing\n", "") }
     expect_refused_as_usual("a")
@@ -210,7 +205,7 @@ test "a file isn't done once its result is emptied, or its note has no line of l
 }
 
 test "a result isn't done if its note doesn't say what it was made from" {
-  in_office(() => {
+  with_batch(() => {
     write_file("out/a.txt", "all of it")
     write_file("out/a.txt.note", "Conversion note\n" + picky_note("a"))
     expect_refused_as_usual("a")
@@ -218,7 +213,7 @@ test "a result isn't done if its note doesn't say what it was made from" {
 }
 
 test "another document's note, added to this one, doesn't vouch for that document" {
-  in_office(() => {
+  with_batch(() => {
     expect convert("a b").exit_code == 0
     added = read_file("out/b.txt.note") else ""
     write_file("out/a.txt.note", saved_note() + added)
@@ -232,7 +227,7 @@ test "another document's note, added to this one, doesn't vouch for that documen
 type Mishap = removed | made_a_link | made_a_folder
 
 test "the result and the note both have to be regular files" {
-  in_office(() => {
+  with_batch(() => {
     expect convert("a").exit_code == 0
     name = each("a.txt", "a.txt.note")
     mishap = each(Mishap.all)
@@ -250,7 +245,7 @@ test "the result and the note both have to be regular files" {
 }
 
 test "the note has to be text, and begin as this program's do" {
-  in_office(() => {
+  with_batch(() => {
     expect convert("a").exit_code == 0
     note = saved_note()
     write_file(
@@ -269,7 +264,7 @@ test "the note has to be text, and begin as this program's do" {
 }
 
 test "a results folder that's been made read-only is still looked in" {
-  in_office(() => {
+  with_batch(() => {
     expect convert("a").exit_code == 0
     on_disk(() => file_details.chmod("out", 0o555))
     expect_passed_over("a", picky_note("a"))
@@ -277,7 +272,7 @@ test "a results folder that's been made read-only is still looked in" {
 }
 
 test "a note that can't be read isn't taken on trust" {
-  in_office(() => {
+  with_batch(() => {
     expect convert("a").exit_code == 0
     on_disk(() => file_details.chmod("out/a.txt.note", 0o200))
     expect_refused_as_usual("a")
@@ -371,7 +366,7 @@ test "whenever a document is saved during its run, only the version that was con
 test "wherever a run is killed, its note doesn't vouch for a file that takes the result's name" {
   with_copier("WP first", () => {
     operation = each(1..=90)
-    process = start_command("--drawer drawer --into out a")
+    process = start_converting("a")
     (_, was_killed) = sim.pause_at_file_operation(
       operation,
       1m,
@@ -407,19 +402,19 @@ fn expect_to_finish_batch() {
 }
 
 test "whatever stops a batch, --resume converts just the files that have no result" {
-  in_office(() => {
+  with_batch(() => {
     _ = simulate(() => resume("a b"))
-    Exec.register("picky", Script { steps: [:read_to_end, :stdout("all of it")] })
+    Exec.register("picky", writes("all of it"))
     expect_to_finish_batch()
     expect_to_finish_batch()
   })
 }
 
 test "wherever a signal lands, a file that's done isn't said to be in the way" {
-  in_office(() => {
+  with_batch(() => {
     expect convert("a b").exit_code == 0
     operation = each(1..=80)
-    process = start_command("--drawer drawer --into out --resume a b")
+    process = start_converting("--resume a b")
     (_, was_signaled) = sim.pause_at_file_operation(
       operation,
       1m,
@@ -434,7 +429,7 @@ test "wherever a signal lands, a file that's done isn't said to be in the way" {
 }
 
 test "of two runs at once, one delivers, and neither prints a note that a killed run left" {
-  in_office(() => {
+  with_batch(() => {
     write_file("out/a.txt.note", "Conversion note\n" + rough_note("a"))
     write_file("out/.a.txt.partial", "most")
     operation = each(1..=100)
