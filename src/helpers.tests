@@ -1,5 +1,6 @@
 // What the tests that run the real main on a simulated machine have in common.
 import exec { Script }
+import sim
 import server/scenarios { CommandResult, HostProcess, run_command, start_command }
 import ./main
 
@@ -26,4 +27,26 @@ pub fn start_converting(arguments: Str) -> HostProcess {
 
 pub fn refusal(exit_code: Int, message: Str) -> CommandResult {
   CommandResult { exit_code, stderr: "readable: {message}\n" }
+}
+
+// Has the test run once for each file operation that the program makes during `run`, with the
+// program paused just before that one while `meanwhile` acts. It's also run once undisturbed, and
+// then the second result is none.
+pub fn at_each_file_operation<A, B>(
+  run: concurrent fn() -> A,
+  meanwhile: concurrent fn() -> B,
+  max_pause: Duration = 1m,
+) -> (A, B?) {
+  // They're counted in a rehearsal, which leaves nothing else behind.
+  counted = sim.in_own_run(() => {
+    before = sim.file_operations()
+    _ = run()
+    copy "{sim.file_operations() - before}".bytes
+  })
+
+  count = counted.to_int() else panic("it was written as a number")
+  operation = each(1..=count + 1)
+  results = sim.pause_at_file_operation(operation, max_pause, () => run(), _ => meanwhile())
+  expect count > 0 and (results.1 is none) == (operation > count)  // So none was left out.
+  results
 }

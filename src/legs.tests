@@ -1,11 +1,10 @@
 // Runs the real main with fake converters that work on files. test/files.sh uses real ones.
 import exec { Script }
 import file_details
-import sim
 import system
 import tasks
 import server/scenarios { CommandResult, main_host, read_file, run_command, wait, write_file }
-import ./helpers { convert, start_converting }
+import ./helpers { at_each_file_operation, convert, start_converting }
 import ./main
 
 with scenarios
@@ -245,15 +244,7 @@ test "a converter that finds the disk full isn't blamed, unless it's over the li
 
 test "a document that's rewritten as it's copied is never seen in part" {
   with_chain([Link { reads_file: true }], () => {
-    operation = each(1..=140)
-    (result, was_rewritten) = sim.pause_at_file_operation(
-      operation,
-      1m,
-      () => convert(arguments),
-      _ => write_file("doc", "DO"),
-    )
-
-    if operation == 140 { expect was_rewritten is none }  // So no operation was left out.
+    (result, _) = at_each_file_operation(() => convert(arguments), () => write_file("doc", "DO"))
 
     // Only a run that found it short from the start may pass that on.
     if read_file("seen/0") == "DO" { expect not result.stderr.contains("changed") }
@@ -263,16 +254,9 @@ test "a document that's rewritten as it's copied is never seen in part" {
 test "wherever a signal lands, no working file is left" {
   with_chain([Link { reads_file: true, outlet: :file }, Link {}], () => {
     write_file("out/mine", "")
-    operation = each(1..=260)
     process = start_converting(arguments)
-    (_, was_signaled) = sim.pause_at_file_operation(
-      operation,
-      1m,
-      () => process.wait_for_exit(1m),
-      _ => process.signal(:int),
-    )
+    _ = at_each_file_operation(() => process.wait_for_exit(1m), () => process.signal(:int))
 
-    if operation == 260 { expect was_signaled is none }  // So no operation was left out.
     expect not output_names().any(name => name.starts_with(".readable"))
     expect not process.stderr().contains("failed")
   })
@@ -304,15 +288,13 @@ test "wherever a kill or a power cut lands, the next run clears up, even if it d
 test "a run never clears up the files of one that's still going" {
   with_chain([Link { reads_file: true, outlet: :file }], () => {
     write_file("memo", "DOC memo")
-    operation = each(1..=200)
-    (first, second) = sim.pause_at_file_operation(
-      operation,
-      5s,  // The second run may wait this long for a lock, and after 10 s it would say so.
+    (first, second) = at_each_file_operation(
       () => convert(arguments),
-      _ => convert("--from txt memo"),
+      () => convert("--from txt memo"),
+      // The second run may wait this long for a lock, and after 10 s it would say so.
+      max_pause: 5s,
     )
 
-    if operation == 200 { expect second is none }  // So no operation was left out.
     expect first.stderr == "" and read_file("out/doc.txt") == "DOC 0"
     if second is some(result) { expect result.exit_code == 0 and result.stderr == "" }
   })

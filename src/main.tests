@@ -2,14 +2,13 @@
 import exec { Script }
 import file_details
 import io
-import sim
 import system { FsError }
 import unix { SystemError }
 import server/scenarios {
   CommandResult, HostProcess, check_all_or_nothing, check_concurrent, main_host, read_file,
   remove_file, run_command, wait, write_file,
 }
-import ./helpers { convert, on_machine, refusal, start_converting, writes }
+import ./helpers { at_each_file_operation, convert, on_machine, refusal, start_converting, writes }
 
 with scenarios
 
@@ -293,11 +292,8 @@ fn save_own_work(path: Str) -> Bool {
 test "a file that the user saves during a run isn't overwritten either" {
   in_office(() => {
     path = each("out/a.wpd.txt", "out/a.wpd.txt.note")
-    operation = each(1..=70)
-    (result, was_saved) =
-      sim.pause_at_file_operation(operation, 1m, () => convert("a.wpd"), _ => save_own_work(path))
+    (result, was_saved) = at_each_file_operation(() => convert("a.wpd"), () => save_own_work(path))
 
-    if operation == 70 { expect was_saved is none }  // So no operation was left out.
     if was_saved == true {
       expect result.exit_code == 1 and result.stderr.contains("{path}: it already exists")
       for name in ["out/a.wpd.txt", "out/a.wpd.txt.note", "out/.a.wpd.txt.partial"] {
@@ -403,19 +399,14 @@ test "no draft is ever more open than its document, even if an open file takes i
     }
 
     path = each("out/a.wpd.txt", "out/a.wpd.txt.note")
-    operation = each(1..=70)
     process = start_converting("a.wpd")
-    (_, was_saved) = sim.pause_at_file_operation(
-      operation,
-      1m,
+    _ = at_each_file_operation(
       () => expect_to_stay_private(process),
-      _ => {
+      () => {
         expect output_modes().all(mode => mode == 0o600)
         save_own_work(path)
       },
     )
-
-    if operation == 70 { expect was_saved is none }  // So no operation was left out.
   })
 }
 
@@ -575,12 +566,8 @@ test "a draft that doesn't fit on the disk is removed, even if the note's name i
   in_office(() => {
     Exec.register("unrtf", writes("claim ".repeat(10_000)))
     leave_free(90_000)
-    (result, _) = sim.pause_at_file_operation(
-      each(1..=70),
-      1m,
-      () => convert("a.wpd"),
-      _ => save_own_work("out/a.wpd.txt.note"),
-    )
+    (result, _) =
+      at_each_file_operation(() => convert("a.wpd"), () => save_own_work("out/a.wpd.txt.note"))
     expect result.exit_code == 1 and read_file("out/.a.wpd.txt.partial") is none
   })
 }
@@ -638,16 +625,9 @@ test "a signal ends the run, and isn't taken for a converter's failure" {
 
 test "wherever a signal lands, a rerun isn't refused for what the run left" {
   in_office(() => {
-    operation = each(1..=70)
     process = start_converting("a.wpd")
-    (_, was_signaled) = sim.pause_at_file_operation(
-      operation,
-      1m,
-      () => process.wait_for_exit(1m),
-      _ => process.signal(:term),
-    )
+    _ = at_each_file_operation(() => process.wait_for_exit(1m), () => process.signal(:term))
 
-    if operation == 70 { expect was_signaled is none }  // So no operation was left out.
     if read_file("out/a.wpd.txt") is none { expect convert("a.wpd").exit_code == 0 }
     expect read_file("out/a.wpd.txt") == "claim 1, by way of RTF"
     expect read_file("out/a.wpd.txt.note") == as_saved(cheapest_route)

@@ -2,12 +2,11 @@
 import exec { Script }
 import file_details
 import io
-import sim
 import system { FileTime }
 import server/scenarios {
   CommandResult, main_host, read_file, read_file_bytes, remove_file, run_command, write_file,
 }
-import ./helpers { convert, on_machine, start_converting, writes }
+import ./helpers { at_each_file_operation, convert, on_machine, start_converting, writes }
 import ./main
 
 with scenarios
@@ -346,15 +345,8 @@ test "whatever happens, a file is done just if it has the bytes that a usable re
 
 test "whenever a document is saved during its run, only the version that was converted is done" {
   with_copier("WP first", () => {
-    operation = each(1..=90)
-    (_, was_saved) = sim.pause_at_file_operation(
-      operation,
-      1m,
-      () => convert("a"),
-      _ => write_file("a", "WP the second"),
-    )
+    _ = at_each_file_operation(() => convert("a"), () => write_file("a", "WP the second"))
 
-    if operation == 90 { expect was_saved is none }  // So no operation was left out.
     converted = read_file("out/a.txt") else return
     for version in ["WP the second", "WP first"] {
       write_file("a", version)
@@ -365,16 +357,9 @@ test "whenever a document is saved during its run, only the version that was con
 
 test "wherever a run is killed, its note doesn't vouch for a file that takes the result's name" {
   with_copier("WP first", () => {
-    operation = each(1..=90)
     process = start_converting("a")
-    (_, was_killed) = sim.pause_at_file_operation(
-      operation,
-      1m,
-      () => process.wait_for_exit(1m),
-      _ => process.signal(:kill),
-    )
+    _ = at_each_file_operation(() => process.wait_for_exit(1m), () => process.signal(:kill))
 
-    if operation == 90 { expect was_killed is none }  // So no operation was left out.
     if read_file("out/a.txt") is not none { return }
     write_file("out/a.txt", "another client's text")
     expect_refused_as_usual("a")
@@ -413,16 +398,9 @@ test "whatever stops a batch, --resume converts just the files that have no resu
 test "wherever a signal lands, a file that's done isn't said to be in the way" {
   with_batch(() => {
     expect convert("a b").exit_code == 0
-    operation = each(1..=80)
     process = start_converting("--resume a b")
-    (_, was_signaled) = sim.pause_at_file_operation(
-      operation,
-      1m,
-      () => process.wait_for_exit(1m),
-      _ => process.signal(:term),
-    )
+    _ = at_each_file_operation(() => process.wait_for_exit(1m), () => process.signal(:term))
 
-    if operation == 80 { expect was_signaled is none }  // So no operation was left out.
     expect process.stderr().lines().all(line => line.ends_with(": interrupted"))
     expect Exec.calls.size == 2
   })
@@ -432,11 +410,8 @@ test "of two runs at once, one delivers, and neither prints a note that a killed
   with_batch(() => {
     write_file("out/a.txt.note", "Conversion note\n" + rough_note("a"))
     write_file("out/.a.txt.partial", "most")
-    operation = each(1..=100)
-    (first, second) =
-      sim.pause_at_file_operation(operation, 500ms, () => resume("a"), _ => resume("a"))
+    (first, second) = at_each_file_operation(() => resume("a"), () => resume("a"), max_pause: 500ms)
 
-    if operation == 100 { expect second is none }  // So no operation was left out.
     winner = CommandResult { stdout: delivered(picky_note("a"), "a") }
     other = second else {
       expect first == winner
