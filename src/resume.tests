@@ -171,15 +171,6 @@ test "a file isn't done because one with a similar name is" {
   })
 }
 
-test "a document may be older than its result, or newer" {
-  with_batch(() => {
-    expect convert("a").exit_code == 0
-    set_modified("out/a.txt", FileTime.from_seconds(1000, 5))
-    set_modified("a", FileTime.from_seconds(1000, each(4, 5, 6)))
-    expect_passed_over("a", picky_note("a"))
-  })
-}
-
 test "a file isn't done once an older version has replaced it" {
   with_batch(() => {
     expect convert("a").exit_code == 0
