@@ -1,41 +1,29 @@
 #!/bin/sh
 # Checks that the built program, $PROGRAM, goes by a document's contents when it's given --resume.
 # It starts in an empty folder.
-set -eu
+. "$(dirname "$0")/helpers.sh"
 
-top=$PWD
-
-die() { echo "$case: $*"; cat "$top/stdout" "$top/stderr"; exit 1; }
+drawer=$PWD/drawer into=$PWD/out
 
 printf 'format doc\nbegins "DOC"\nformat txt\nis text\n' > drawer
-printf 'converter plain\nfrom doc\nto txt\ncost 1\nloses nothing\nrun cat\n' >> drawer
+converter plain doc txt 1 nothing cat
 
 begin() {
   case=$1
   rm -rf out
 }
 
-expect_exit() {
-  expected_code=$1
-  shift
-  code=0
-  "$PROGRAM" --drawer "$top/drawer" --into "$top/out" "$@" > "$top/stdout" 2> "$top/stderr" ||
-    code=$?
-  [ "$code" = "$expected_code" ] || die "expected exit code $expected_code, but got $code"
-}
-
 expect_not_done() {
-  expect_exit 1 --resume "$1"
-  [ ! -s "$top/stdout" ] || die 'it printed a note'
-  grep -q 'it already exists' "$top/stderr" || die 'it failed for the wrong reason'
+  expect_run 1 --resume "$1" < /dev/null
+  expect_text stderr 'it already exists'
 }
 
 # Takes the words before the result's path, and any line that was added to the note of `a`.
 expect_record() {
   {
     printf 'File: a\nRoute: doc to txt, at a cost of 1\n  1. plain (doc to txt) loses nothing\n'
-    printf 'Lost: nothing\n%b%s: %s/out/a.txt\n\n' "${2:-}" "$1" "$top"
-  } | diff - stdout || die 'standard output is wrong'
+    printf 'Lost: nothing\n%b%s: %s/a.txt\n\n' "${2:-}" "$1" "$into"
+  } | expect_stdout
 }
 
 deliver_a() {

@@ -1,9 +1,7 @@
 #!/bin/sh
 # Checks which routes the built program, $PROGRAM, tries after real converters fail, and all that it
 # prints. It starts in an empty folder.
-set -eu
-
-die() { echo "$case: $*"; cat stdout stderr; exit 1; }
+. "$(dirname "$0")/helpers.sh"
 
 # Begins a case, with a drawer that has no converters yet.
 begin() {
@@ -22,20 +20,6 @@ format txt
   is text
 END
 }
-
-converter() { printf 'converter %s\nfrom %s\nto %s\ncost %s\nloses %s\nrun %s\n' "$@" >> drawer; }
-
-# Runs the program, and checks its exit code, and that it prints just what's on standard input.
-expect_run() {
-  expected_code=$1
-  shift
-  code=0
-  "$PROGRAM" --drawer drawer --into out "$@" < /dev/null > stdout 2> stderr || code=$?
-  [ "$code" = "$expected_code" ] || die "expected exit code $expected_code, but got $code"
-  diff - stdout || die 'standard output is wrong'
-}
-
-expect_stderr() { diff - stderr || die 'standard error is wrong'; }
 
 cut_short="sed 's/^WP/<html>/;2,\$d'"
 whole="sed 's/^WP/<html>/'"

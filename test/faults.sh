@@ -1,29 +1,25 @@
 #!/bin/sh
 # Makes one system call of the built program, $PROGRAM, fail at a time, while its converters are
 # healthy. It starts in an empty folder.
-set -eu
+. "$(dirname "$0")/helpers.sh"
 
 if ! strace -o trace true 2> /dev/null; then
   echo "strace doesn't work here" > "$SKIP_FILE"
   exit 0
 fi
 
-die() { echo "$fault: $*"; grep INJECTED trace; cat stdout stderr; exit 1; }
-
-converter() { printf 'converter %s\nfrom %s\nto %s\ncost %s\nloses %s\nrun %s\n' "$@"; }
-
 # Writes a drawer with one chain of the commands that it's given, and a lossy way around it.
 chain() {
-  printf 'feature caps\nformat doc\nbegins "DOC"\nformat txt\nis text\n'
+  printf 'feature caps\nformat doc\nbegins "DOC"\nformat txt\nis text\n' > drawer
   converter lossy doc txt 9 caps 'tr A-Z a-z'
   from=doc
   while [ $# -gt 0 ]; do
-    if [ $# = 1 ]; then to=txt; else to=f$# && echo "format $to"; fi
+    if [ $# = 1 ]; then to=txt; else to=f$# && echo "format $to" >> drawer; fi
     converter "c$#" $from $to 1 nothing "$1"
     from=$to
     shift
   done
-} > drawer
+}
 
 # Takes the fault, and any more options for strace.
 convert_with() {
@@ -33,6 +29,7 @@ convert_with() {
   code=0
   strace -o trace -e "inject=$fault" "$@" "$PROGRAM" --drawer drawer --into out a \
     > stdout 2> stderr || code=$?
+  case="$fault, at $(grep INJECTED trace || :)"
 }
 
 expect_blameless_failure() {

@@ -1,9 +1,7 @@
 #!/bin/sh
 # Runs the built program, $PROGRAM, with real converters that work on files. It starts in an empty
 # folder.
-set -eu
-
-die() { echo "$case: $*"; cat stdout stderr; exit 1; }
+. "$(dirname "$0")/helpers.sh"
 
 # Begins a case in a folder of its own, with a drawer that has no converters yet.
 begin() {
@@ -23,26 +21,9 @@ END
 
 top=$PWD
 
-converter() { printf 'converter %s\nfrom %s\nto %s\ncost %s\nloses %s\nrun %s\n' "$@" >> drawer; }
-
-expect_no_working_files() {
-  if ls -A "$into" 2> /dev/null | grep -a '^\.'; then die 'working files were left'; fi
-}
-
-expect_exit() {
-  expected_code=$1
-  shift
-  code=0
-  echo 'not for converters' |
-    "$PROGRAM" --drawer drawer --into "$into" "$@" > stdout 2> stderr || code=$?
-  [ "$code" = "$expected_code" ] || die "expected exit code $expected_code, but got $code"
-  expect_no_working_files
-}
-
 # Checks that it converts doc, and prints just what's on standard input.
-expect_run() {
-  expect_exit 0 doc "$@"
-  diff - stdout || die 'standard output is wrong'
+expect_converted() {
+  expect_run 0 doc "$@"
   [ "$(cat "$into/doc.txt")" = "${result:-A widget.}" ] || die 'the result is wrong'
   [ "$(cat doc)" = "$(printf 'WP\nA widget.')" ] || die 'the document was changed'
 }
@@ -65,7 +46,7 @@ case $1 in /*/input.htm) ;; *) exit 3 ;; esac
 [ -z "$(cat)" ] || exit 5
 grep widget "$1"
 END
-expect_run <<'END'
+expect_converted <<'END'
 File: doc
 Route: wp to txt, at a cost of 3
   1. up (wp to html) loses nothing
@@ -87,7 +68,7 @@ case $1 in /*/output.html) ;; *) exit 3 ;; esac
 [ ! -e "$1" ] || exit 4
 sed "s/^WP/<html>/" > "$1"
 END
-expect_run <<'END'
+expect_converted <<'END'
 File: doc
 Route: wp to txt, at a cost of 3
   1. up (wp to html) loses nothing
@@ -113,7 +94,7 @@ converter hollow wp txt 4 nothing 'touch {out}'
 converter quitter wp txt 5 nothing "sh -c 'exit 7' sh {out}"
 converter office wp txt 6 pages \
   "sh -c 'tail -n +2 \"\$1\" > \"\$2/input.txt\"; echo picture > \"\$2/figure.png\"' sh {in} {outdir}"
-expect_run <<'END'
+expect_converted <<'END'
 File: doc
 Route: wp to txt, at a cost of 6
   1. office (wp to txt) loses pages
@@ -130,7 +111,7 @@ END
 begin 'a converter may change or remove its copy'
 converter spoil wp txt 1 nothing "sh -c 'echo junk > \"\$1\"; exit 1' sh {in}"
 converter move wp txt 2 nothing "sh -c 'grep -q widget \"\$1\" && mv \"\$1\" \"\$2\"' sh {in} {out}"
-(result=$(cat doc) && expect_run) <<'END'
+(result=$(cat doc) && expect_converted) <<'END'
 File: doc
 Route: wp to txt, at a cost of 2
   1. move (wp to txt) loses nothing
@@ -144,7 +125,7 @@ begin "a converter with an input file isn't started after a late failure"
 converter late wp html 1 nothing "sh -c 'sed \"s/^WP/<html>/\"; sleep 1; exit 3'"
 converter strip html txt 1 nothing "sh -c 'touch started; tail -n +2 \"\$1\"' sh {in}"
 converter plain wp txt 9 pages "sh -c 'test ! -e started && tail -n +2'"
-expect_run <<'END'
+expect_converted <<'END'
 File: doc
 Route: wp to txt, at a cost of 9
   1. plain (wp to txt) loses pages
@@ -160,7 +141,7 @@ converter heavy wp txt 2 nothing \
   "sh -c 'echo 12345 > \"\$1/a.txt\"; mkdir \"\$1/art\"; echo 1234 > \"\$1/art/b.png\"' sh {outdir}"
 converter exact wp txt 3 nothing \
   "sh -c 'echo Converting a long document; tail -n +2 \"\$1\" > \"\$2\"' sh {in} {out}"
-expect_run --max-output 10 <<'END'
+expect_converted --max-output 10 <<'END'
 File: doc
 Route: wp to txt, at a cost of 3
   1. exact (wp to txt) loses nothing
@@ -190,7 +171,7 @@ cat > after.sh <<'END'
 [ -f mine/letter ] || exit 5
 tail -n +2
 END
-expect_run <<'END'
+expect_converted <<'END'
 File: doc
 Route: wp to txt, at a cost of 2
   1. after (wp to txt) loses nothing
@@ -253,14 +234,6 @@ converter link wp twin 1 nothing 'ln doc {out}'
 converter spoil twin txt 1 nothing "sh -c 'echo junk | tee \"\$1\"' sh {in}"
 expect_exit 1 doc  # Its count of links has changed.
 grep -q widget doc || die 'the document was changed'
-
-wait_until() {
-  for _ in $(seq 200); do
-    if eval "$1"; then return; fi
-    sleep 0.1
-  done
-  die "gave up waiting for: $1"
-}
 
 # Starts a run of doc, whose converter gives its input's path in `seen` and waits for `go`.
 start_waiting_run() {

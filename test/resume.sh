@@ -1,31 +1,26 @@
 #!/bin/sh
 # Picks up batches with the built program, $PROGRAM, and real converters. It starts in an empty
 # folder.
-set -eu
+. "$(dirname "$0")/helpers.sh"
 
-die() { echo "$case: $*"; cat stdout stderr; exit 1; }
-
-formats() { printf 'feature pages\nformat wp\nbegins "WP"\nformat txt\nis text\n'; }
-
-converter() { printf 'converter %s\nfrom wp\nto txt\ncost %s\nloses %s\nrun %s\n' "$@"; }
-
-{ formats; converter picky 1 nothing 'grep -v odd'; } > drawer
-{ cat drawer; converter rough 4 pages cat; } > mended
-{ formats; converter dud 0 nothing false; } > broken
-{ formats; converter meddler 1 nothing "sh -c 'sleep 0.2; echo more >> a; cat'"; } > meddling
-
-# Takes the case's name, the exit code, the drawer and the other arguments.
-expect_exit() {
-  case=$1 expected_code=$2 drawer=$3
-  shift 3
-  code=0
-  "$PROGRAM" --drawer "$drawer" "$@" > stdout 2> stderr || code=$?
-  [ "$code" = "$expected_code" ] || die "expected exit code $expected_code, but got $code"
+# Begins a case with a drawer of one converter. It takes the case's name, and then the converter's
+# name, cost and command.
+use_converter() {
+  case=$1
+  printf 'feature pages\nformat wp\nbegins "WP"\nformat txt\nis text\n' > drawer
+  converter "$2" wp txt "$3" nothing "$4"
 }
 
-expect_stdout() { diff - stdout || die 'standard output is wrong'; }
+use_picky() { use_converter "$1" picky 1 'grep -v odd'; }
 
-expect_error() { grep -qF -- "$1" stderr || die "expected '$1' on standard error"; }
+use_mended() {
+  use_picky "$1"
+  converter rough wp txt 4 pages cat
+}
+
+use_broken() { use_converter "$1" dud 0 false; }
+
+use_meddling() { use_converter "$1" meddler 1 "sh -c 'sleep 0.2; echo more >> a; cat'"; }
 
 # Takes the file, its converter, and the words before the result's path.
 lossless() {
@@ -46,32 +41,39 @@ echo 'WP odd' > b
 echo 'WP third' > c
 echo 'WP another' > other/a
 
-expect_exit 'one file fails' 1 drawer --into out --resume a b
+use_picky 'one file fails'
+expect_exit 1 --resume a b
 lossless a picky Delivered | expect_stdout
-expect_error picky
+expect_text stderr picky
 
-expect_exit 'the drawer is mended' 0 mended --into out --resume a b
+use_mended 'the drawer is mended'
+expect_exit 0 --resume a b
 { lossless a picky 'Delivered earlier'; lossy_b Delivered; } | expect_stdout
 
 describe_results > before
-expect_exit 'all is done' 0 broken --into out --resume b a
+use_broken 'all is done'
+expect_exit 0 --resume b a
 { lossy_b 'Delivered earlier'; lossless a picky 'Delivered earlier'; } | expect_stdout
 [ ! -s stderr ] || die 'it complained'
 describe_results | cmp - before || die 'a result or a note was changed'
 
-expect_exit 'without --resume' 1 mended --into out a b
+use_mended 'without --resume'
+expect_exit 1 a b
 expect_stdout < /dev/null
-expect_error exists
+expect_text stderr exists
 
-expect_exit 'another file has the same name' 1 mended --into out --resume other/a a
+use_mended 'another file has the same name'
+expect_exit 1 --resume other/a a
 lossless a picky 'Delivered earlier' | expect_stdout
-expect_error exists
+expect_text stderr exists
 
-expect_exit 'a document changes before its turn' 1 meddling --into out --resume c a b
+use_meddling 'a document changes before its turn'
+expect_exit 1 --resume c a b
 { lossless c meddler Delivered; lossy_b 'Delivered earlier'; } | expect_stdout
-expect_error exists
+expect_text stderr exists
 
-expect_exit 'a plan' 2 drawer --plan --resume a
+use_picky 'a plan'
+(into= && expect_exit 2 --plan --resume a)
 expect_stdout < /dev/null
 
 rm out/*
@@ -81,10 +83,12 @@ printf 'File: mine\nAsk the client about this one.\n' > out/mine.txt.note
 { echo 'Conversion note'; lossless moved picky Delivered | head -n 4; } > out/moved.txt.note
 mkfifo out/piped.txt.note
 truncate -s 100G out/huge.txt.note
-expect_exit 'files that only look done' 1 drawer --into out --resume bare mine moved piped huge a
+use_picky 'files that only look done'
+expect_exit 1 --resume bare mine moved piped huge a
 lossless a picky Delivered | expect_stdout
 mv stderr resumed
-expect_exit 'the same without --resume' 1 drawer --into out bare mine moved piped huge
+use_picky 'the same without --resume'
+expect_exit 1 bare mine moved piped huge
 diff resumed stderr || die 'they failed in another way'
 [ "$(grep -c exists stderr)" = 5 ] || die 'they failed for the wrong reason'
 rm out/*
@@ -92,9 +96,12 @@ rm out/*
 ln -s c link
 odd_name=$(printf 'caf\351\nFile: a')
 cp c "$odd_name"
-expect_exit 'a link and an awkward name' 0 drawer --into out/ link "$odd_name"
+use_picky 'a link and an awkward name'
+(into=out/ && expect_exit 0 link "$odd_name")
 sed 's/^Delivered:/Delivered earlier:/' stdout > first
-expect_exit 'both are passed over' 0 broken --into out/ --resume link "$odd_name"
+use_broken 'both are passed over'
+(into=out/ && expect_exit 0 --resume link "$odd_name")
 expect_stdout < first
 echo more >> c
-expect_exit "it's the link's document that counts" 1 drawer --into out --resume link
+use_picky "it's the link's document that counts"
+expect_exit 1 --resume link

@@ -1,23 +1,12 @@
 #!/bin/sh
 # Runs the built program, $PROGRAM, with real converters that misbehave in real ways. It starts in
 # an empty folder.
-set -eu
+. "$(dirname "$0")/helpers.sh"
 
-die() { echo "$case: $*"; cat stderr; exit 1; }
-
-expect_text() { grep -qF -- "$2" "$1" || die "expected '$2' in $1, but got: $(cat "$1")"; }
+drawer=tools/drawer
 
 expect_files() {
   [ "$(ls -A out | tr '\n' ' ')" = "$1" ] || die "expected '$1' in out, but got: $(ls -A out)"
-}
-
-# Runs the program, saves what it prints in stdout and stderr, and checks its exit code.
-expect_exit() {
-  expected_code=$1
-  shift
-  code=0
-  "$PROGRAM" --drawer tools/drawer --into out "$@" > stdout 2> stderr || code=$?
-  [ "$code" = "$expected_code" ] || die "expected exit code $expected_code, but got $code"
 }
 
 # Begins a case. The cheap route runs the two shell lines that it's given, and the lossy one works.
@@ -74,14 +63,6 @@ expect_detour() {
   expect_text out/claims.txt.note 'Lost: capitals'
   expect_text out/claims.txt.note "Planned around: $failure"
   [ "$(grep -c 'Planned around' out/claims.txt.note)" = 1 ] || die 'too many were blamed'
-}
-
-wait_until() {
-  for _ in $(seq 200); do
-    if eval "$1"; then return; fi
-    sleep 0.1
-  done
-  die "gave up waiting for: $1"
 }
 
 is_gone() { ! grep -qs '^State:.[^Z]' "/proc/$(cat "$1")/status"; }
