@@ -105,3 +105,59 @@ expect_stdout < first
 echo more >> c
 use_picky "it's the link's document that counts"
 expect_exit 1 --resume link
+
+# In the rest, a file is only done if its result was made from the contents that it has now.
+begin() {
+  use_picky "$1"
+  rm -rf out
+}
+
+deliver_a() {
+  echo 'WP claim 1' > a
+  lossless a picky Delivered | expect_run 0 a
+}
+
+expect_not_done() {
+  expect_run 1 --resume "$1" < /dev/null
+  expect_text stderr 'it already exists'
+}
+
+begin "two clients' claims are equally old, and each is converted from inside its folder"
+mkdir smith jones
+echo 'WP smith' > smith/claim
+echo 'WP jones' > jones/claim
+touch -t 200101010000 smith/claim jones/claim
+(cd smith && drawer=../drawer into=../out && expect_exit 0 claim)
+(cd jones && drawer=../drawer into=../out && expect_not_done claim)
+
+begin 'two names in Latin-1 are printed alike'
+first=$(printf 'M\366ller') second=$(printf 'M\374ller')
+mkdir "$first" "$second"
+echo 'WP 1' > "$first/a"
+echo 'WP 2' > "$second/a"
+expect_exit 0 "$first/a"
+expect_not_done "$second/a"
+
+begin 'an older version replaces the document'
+echo 'WP claim 2' > older
+deliver_a
+mv older a
+expect_not_done a
+
+begin 'the result is emptied'
+deliver_a
+: > out/a.txt
+expect_not_done a
+
+begin 'the note has no line of losses'
+deliver_a
+sed -i /^Lost:/d out/a.txt.note
+expect_not_done a
+
+begin 'the document is dated in the future, the result corrected and the note added to'
+deliver_a
+touch -t 203701010000 a
+echo Corrected. >> out/a.txt
+echo Checked. >> out/a.txt.note
+expect_exit 0 --resume a
+lossless a picky 'Delivered earlier' | sed '/^Lost:/a Checked.' | expect_stdout
