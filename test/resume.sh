@@ -161,3 +161,10 @@ echo Corrected. >> out/a.txt
 echo Checked. >> out/a.txt.note
 expect_exit 0 --resume a
 lossless a picky 'Delivered earlier' | sed '/^Lost:/a Checked.' | expect_stdout
+
+begin 'a batch takes two routes, and then more is required'
+converter rough wp txt 4 pages cat
+{ lossless a picky Delivered; lossy_b Delivered; } | expect_run 1 a b other/a
+expect_text stderr 'other/a: out/a.txt: it already exists'
+lossless a picky 'Delivered earlier' | expect_run 1 --resume --keep pages b a
+expect_text stderr 'b: out/b.txt: it already exists'
