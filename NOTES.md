@@ -29,8 +29,7 @@
 - An NFSv4 list is an access list, even if it says no more than the mode. A file fails if its disk
   keeps access lists but can't say whether it has one.
 - A file that changes while it's being converted isn't delivered, even if only its permissions or
-  links changed. An edit within one tick of the disk's clock from the last one can go unseen, and so
-  can a link or a folder that's swapped just as a converter starts, and put back before it ends.
+  links changed.
 - One bad file doesn't stop the rest, and a converter that fails on one is still tried on the next.
 
 ### Routes
@@ -62,16 +61,14 @@
   document fails.
 
 ### Faults of the machine
-- Each of these is one, so the file fails and nobody is blamed:
-  - This program runs out of memory, processes or descriptors.
-  - Starting a converter gives an I/O error (EIO or ESTALE). So a converter on a broken drive fails
-    each file that needs it, until it's left out with `--without`.
-  - A converter won't start with a file as its standard input, but does when it's started once more
-    with an empty pipe. It's then stopped at once.
-  - A converter fails to write its output file, wasn't over the limit, and the disk is still full
-    when it has ended.
-- A converter that meets a fault of the machine in its own reading or writing is blamed like any
-  other that fails, since only its exit code is known.
+Besides those in README.md, each of these fails the file, with nobody blamed:
+- This program runs out of memory, processes or descriptors.
+- Starting a converter gives an I/O error (EIO or ESTALE). So a converter on a broken drive fails
+  each file that needs it, until it's left out with `--without`.
+- A converter won't start with a file as its standard input, but does when it's started once more
+  with an empty pipe. It's then stopped at once.
+- A converter fails to write its output file, wasn't over the limit, and the disk is still full when
+  it has ended.
 
 ### The results folder
 - If the result's name or the note's is taken, before the run or during it, the file fails, unless
@@ -87,8 +84,7 @@
 
 ### Picking up a batch
 - `--resume` looks at each file when its turn comes, so one that's named twice is passed over the
-  second time. A file isn't done if it or its note can't be read to the end. What a result lost is
-  taken from its note, even if the drawer now declares other losses for those converters.
+  second time. A file isn't done if it or its note can't be read to the end.
 - `--without`, `--from`, `--timeout`, `--max-output` and a document's permissions bear on what a run
   converts, and not on whether an earlier result is done.
 - `--resume` only reads, and syncs nothing. So if a run was killed just as a result appeared, a
