@@ -133,6 +133,16 @@ pub fn run(
       and identical(started, filed)
   }
 
+  // The only file that's opened as a converter's standard input is the leg's own input.
+  claim before exec.start(_, streams) {
+    if streams.input is :file(path, _) {
+      match wiring {
+        :pipes_only(document) | :from_document(document, _) => identical(path, document)
+        :from_copy(work) => identical(path, work.input_path())
+      }
+    }
+  }
+
   var pipeline = Pipeline {
     processes: Children<Int>.new(max_queued_bytes: 0),
     conditions,
